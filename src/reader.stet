@@ -1,0 +1,119 @@
+// Reads a station file, whose lines are statements, rows of drawings and comments. README.md
+// describes the format.
+import unicode
+import ./grid { Grid }
+import ./mistakes { Mistake, Position }
+import ./station { Place, Sketch, Station }
+
+// What has been read so far.
+type Draft {
+  name: Text? = none,
+  sketches: List<Sketch> = [],
+  grid: Grid = Grid(),
+  // The floors of the latest sketch, by `unicode.name_key`.
+  floors: Set<Text> = Set(),
+}
+
+pub fn read_station(source: Str) -> Station {
+  var draft = Draft {}
+  for row, line in source.lines() { draft.add_line(row, line) }
+
+  name = draft.name else fail Mistake.in_row(0, "the file needs a line such as: station Riverside")
+  if draft.grid.areas.is_empty() { fail Mistake.in_row(0, "no floor is drawn") }
+
+  places = find_places(draft.grid)
+  Station { name, sketches: draft.sketches, areas: draft.grid.areas, places }
+}
+
+fn Draft.add_line(edit self, row: Size, line: Str) {
+  if line.is_blank() or line.trim().starts_with("//") { return @grid.skip_row() }
+
+  check_printable(row, line)
+  if find_margin_end(line) is some(colon) { return @add_row(row, line[..colon], line[colon + 1..]) }
+
+  @add_statement(row, line.trim())
+  @grid.skip_row()
+}
+
+// A tab could be any width, and names are printed later, so neither may hide in a line.
+fn check_printable(row: Size, line: Str) {
+  for (offset, char) in unicode.char_indices(line) {
+    if char == '\t' or char.is_unsafe_to_print() {
+      at = Position { row, column: unicode.display_width(line[..offset]) }
+      fail Mistake(at, "tabs and control characters aren't allowed")
+    }
+  }
+}
+
+// A row of a drawing is a line that has a colon before a space, or at its end.
+fn find_margin_end(line: Str) -> Size? {
+  line.find_bytes(": ") else if line.ends_with(":") { line.size - 1 } else { none }
+}
+
+fn Draft.add_row(edit self, row: Size, margin: Str, drawing: Str) {
+  if @sketches.is_empty() {
+    fail Mistake.in_row(row, "a drawing needs a line above it such as: sketch Main hall")
+  }
+
+  floor = unicode.trim(margin)
+  if not floor.is_empty() {
+    key = unicode.name_key(floor)
+    if @floors.has(key) {
+      fail Mistake.in_row(row, "this sketch already has a floor {floor}")
+    }
+
+    @floors.add(key)
+  }
+
+  @grid.add_row(@sketches.size - 1, margin, drawing)
+}
+
+fn Draft.add_statement(edit self, row: Size, line: Str) {
+  (word, after) = line.cut(' ')
+  keyword = Keyword.from_name(word) else fail Mistake.in_row(row, not_a_statement())
+  rest = unicode.trim(after else "")
+  if rest.is_empty() { fail keyword.misused(row) }
+
+  match keyword {
+    :station => {
+      if @name is not none { fail Mistake.in_row(row, "the station already has a name") }
+      @name = rest
+    }
+    :sketch => {
+      @sketches.push(Sketch { name: rest })
+      @floors.clear()
+    }
+  }
+}
+
+table Keyword | example: Str {
+  station     | "Riverside"
+  sketch      | "Main hall"
+}
+
+fn Keyword.misused(self, row: Size) -> Mistake {
+  Mistake.in_row(row, "expected a line such as: {@name} {@example}")
+}
+
+fn not_a_statement() -> Text {
+  keywords = Keyword.all.map(keyword => keyword.name).join(", ")
+  "a line either begins with one of {keywords}, or is a row with \": \" before its drawing"
+}
+
+fn find_places(grid: Grid) -> List<Place> {
+  var places = List<Place>(), seen = Map<Text, Position>()
+  for label in grid.labels {
+    if label.kind != :place { continue }
+
+    key = unicode.name_key(label.text)
+    if seen.get(key) is some(first) {
+      fail Mistake(label.at, "{label.text} is already the name of the place at {first}")
+    }
+
+    seen[key] = label.at
+    middle = label.at.column + label.width / 2
+    places.push(Place { name: label.text, area: grid.area_at(label.at), column: middle })
+  }
+
+  places
+}

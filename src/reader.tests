@@ -1,0 +1,46 @@
+import ./drawings { drawn, mistake_in, mistake_in_file }
+
+fn area_labels(drawing: Str) -> List<Text> { drawn(drawing).areas.map(area => area.label()) }
+
+test "a gap divides a floor into areas" {
+  expect area_labels("Street : =(North)==(Kiosk)= ==  (South)")
+    == ["North / Kiosk (Street)", "the area on Street at line 3, column 29", "South (Street)"]
+}
+
+test "floors that touch stay apart" {
+  expect area_labels("Up   : (A)=\nDown : (B)=") == ["A (Up)", "B (Down)"]
+}
+
+test "columns are counted as they look" {
+  expect drawn("地上 : (改札) =").areas[1].at.column == 14
+  expect drawn("Cafe\u{301} : =").areas[0].at.column == 7
+}
+
+test "comments, blank lines and Windows line endings are passed over" {
+  station =
+    read_station("\u{feff}// a: b\r\nstation Dock\r\n\r\nsketch One\r\nUp : (A)\r\n   :\r\n")
+  expect station.name == "Dock" and station.areas.size == 1
+}
+
+test "a mistake in a drawing is refused, with its position" {
+  expect mistake_in("Up : ==é==") == "line 3, column 8: \"é\" isn't a mark of a sketch"
+  expect mistake_in("Up : =(A") == "line 3, column 7: this bracket has no ) after it"
+  expect mistake_in("Up : (A= =(B)")
+    == "line 3, column 6: this bracket isn't closed before the next mark"
+  expect mistake_in("Up : ( )") == "line 3, column 6: these brackets are empty"
+  expect mistake_in("Up : =\t=") == "line 3, column 7: tabs and control characters aren't allowed"
+  expect mistake_in("   : ==") == "line 3, column 6: a floor needs its name before the colon"
+  expect mistake_in("Up : =\nUP : =") == "line 4, column 1: this sketch already has a floor UP"
+  expect mistake_in("Up : (Hall) (hall)")
+    == "line 3, column 13: hall is already the name of the place at line 3, column 6"
+}
+
+test "a mistake in a statement is refused" {
+  expect mistake_in_file("") == "line 1, column 1: the file needs a line such as: station Riverside"
+  expect mistake_in_file("station A\nUp : =")
+    == "line 2, column 1: a drawing needs a line above it such as: sketch Main hall"
+  expect mistake_in("") == "line 1, column 1: no floor is drawn"
+  expect mistake_in("station B") == "line 3, column 1: the station already has a name"
+  expect mistake_in("sketch") == "line 3, column 1: expected a line such as: sketch Main hall"
+  expect mistake_in("Up ===").starts_with("line 3, column 1: a line either begins with one of")
+}
