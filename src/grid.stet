@@ -4,15 +4,21 @@ import unicode
 import ./mistakes { Mistake, Position }
 import ./station { Area }
 
-pub table Mark | is_floor: Bool {
-  blank        | false
-  floor        | true
+// A line is what runs between floors. It has a tag beside one of its marks.
+pub table Mark | is_floor: Bool | is_line: Bool {
+  blank        | false          | false
+  floor        | true           | false
+  left_door    | true           | false
+  right_door   | true           | false
+  crossing     | true           | false
+  shaft        | false          | true
+  tag          | false          | false
 }
 
 // `area` is set if the mark is part of a floor.
 pub data Cell { mark: Mark = :blank, area: Size? = none }
 
-pub type LabelKind = place
+pub type LabelKind = place | tag
 
 // Writing in a drawing. `at` is its first cell, and `width` includes its brackets.
 pub data Label { kind: LabelKind, text: Text, at: Position, width: Size }
@@ -33,6 +39,8 @@ pub fn Grid.cell(self, row: Int, column: Int) -> Cell {
   cells.cells.get(column) else Cell {}
 }
 
+pub fn Grid.mark(self, row: Int, column: Int) -> Mark { @cell(row, column).mark }
+
 // The area under a mark that's known to be part of a floor.
 pub fn Grid.area_at(self, at: Position) -> Size {
   @cell(at.row, at.column).area else panic("every floor mark is in an area")
@@ -41,8 +49,14 @@ pub fn Grid.area_at(self, at: Position) -> Size {
 table mark_for(symbol: u8) -> Mark? {
   ' '  => :blank
   '='  => :floor
+  '<'  => :left_door
+  '>'  => :right_door
+  '+'  => :crossing
+  '|'  => :shaft
   else => none
 }
+
+const tag_symbols = ascii_set_where(symbol => symbol is 'A'..='Z' | '0'..='9')
 
 // One mark, which may be written as several characters.
 data Token { mark: Mark, source: Str, label: LabelKind? = none, text: Str = "" }
@@ -60,6 +74,11 @@ fn bracketed(rest: Str, closer: u8, kind: LabelKind, mark: Mark, at: Position) -
 
 fn first_token(rest: Str, at: Position) -> Token {
   if rest[0] == '(' { return bracketed(rest, ')', :place, :floor, at) }
+
+  tag = rest[..rest.skip(0, tag_symbols)]
+  if not tag.is_empty() {
+    return Token { mark: :tag, source: tag, label: :tag, text: tag }
+  }
 
   mark = mark_for(rest[0])
     else fail Mistake(at, "\"{unicode.first_graphemes(rest, 1)}\" isn't a mark of a sketch")

@@ -38,3 +38,26 @@ test "a reader that goes away ends the tool with 141" with scenarios {
     expect process.wait_for_exit(1m) == 141
   })
 }
+
+test "areas lists each elevator's doors, and the floors that it passes" with scenarios {
+  with_tool(() => {
+    write_file(
+      "tower",
+      """
+        station Tower
+        sketch Main
+        Street : (Lane)<|
+        Middle :        |A
+        Tracks :        |>(Platform)
+        """,
+    )
+    expect run_command("areas tower").stdout.ends_with("""
+
+      elevator A:
+      - Lane (Street), left door
+      - Platform (Tracks), right door
+      - no door on Middle
+
+      """)
+  })
+}

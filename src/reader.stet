@@ -4,6 +4,7 @@ import unicode
 import ./grid { Grid }
 import ./mistakes { Mistake, Position }
 import ./station { Place, Sketch, Station }
+import ./tracing
 
 // What has been read so far.
 type Draft {
@@ -22,7 +23,8 @@ pub fn read_station(source: Str) -> Station {
   if draft.grid.areas.is_empty() { fail Mistake.in_row(0, "no floor is drawn") }
 
   places = find_places(draft.grid)
-  Station { name, sketches: draft.sketches, areas: draft.grid.areas, places }
+  equipment = tracing.find_equipment(draft.grid)
+  Station { name, sketches: draft.sketches, areas: draft.grid.areas, places, equipment }
 }
 
 fn Draft.add_line(edit self, row: Size, line: Str) {

@@ -9,7 +9,33 @@ pub data Area { sketch: Size, floor: Text, at: Position, place_names: List<Text>
 // A named point in an area.
 pub data Place { name: Text, area: Size, column: Size }
 
-pub data Station { name: Text, sketches: List<Sketch>, areas: List<Area>, places: List<Place> }
+pub type Kind = elevator
+
+// As it's drawn.
+pub type Side = left | right
+
+// Where a piece of equipment meets an area. `door` is the side that an elevator opens on there.
+pub data Stop { area: Size, at: Position, door: Side? = none }
+
+// Anything that leads from one area to another.
+pub data Equipment {
+  kind: Kind,
+  tag: Text,
+  at: Position,
+  stops: List<Stop>,
+  // The floors that an elevator's shaft goes through without a door.
+  passes: List<Text> = [],
+}
+
+pub data Station {
+  name: Text,
+  sketches: List<Sketch>,
+  areas: List<Area>,
+  places: List<Place>,
+  equipment: List<Equipment>,
+}
+
+pub fn Equipment.name(self) -> Text { "{@kind.name} {@tag}" }
 
 // Tells this area from every other, even if it has no name.
 pub fn Area.label(self) -> Text {

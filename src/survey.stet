@@ -1,5 +1,5 @@
 // Lists what was recovered from the sketches, so that the team can check it against the station.
-import ./station { Station }
+import ./station { Equipment, Station }
 
 pub fn describe(station: Station) -> Text {
   var text = "{station.name}\n", latest_sketch: Size? = none
@@ -11,6 +11,21 @@ pub fn describe(station: Station) -> Text {
 
     text.add("- {area.label()}\n")
   }
+
+  for equipment in station.equipment { text.add("\n" + describe_equipment(station, equipment)) }
+
+  text
+}
+
+fn describe_equipment(station: Station, equipment: Equipment) -> Text {
+  var text = "{equipment.name()}:\n"
+  for stop in equipment.stops {
+    text.add("- {station.areas[stop.area].label()}")
+    if stop.door is some(side) { text.add(", {side.name} door") }
+    text.add("\n")
+  }
+
+  for floor in equipment.passes { text.add("- no door on {floor}\n") }
 
   text
 }

@@ -1,0 +1,114 @@
+// Recovers the equipment from a grid, by following each line from its top to its bottom.
+import ./grid { Grid, Mark }
+import ./mistakes { Mistake, Position }
+import ./station { Equipment, Side, Stop }
+
+// Each tag, by the position of the mark that it's written beside.
+type Tags = Map<Position, Text>
+
+// Returns the equipment in reading order.
+pub fn find_equipment(grid: Grid) -> List<Equipment> {
+  tags = find_tags(grid)
+  var found = List<Equipment>()
+  for row in 0..grid.rows.size {
+    for column, cell in grid.rows[row].cells {
+      at = Position { row, column }
+      check_door_has_shaft(grid, at, cell.mark)
+      if is_shaft(grid, row, column) and not is_shaft(grid, row - 1, column) {
+        found.push(trace_elevator(grid, tags, at))
+      }
+    }
+  }
+
+  check_tags_differ(found)
+  found
+}
+
+fn find_tags(grid: Grid) -> Tags {
+  var tags = Tags()
+  for label in grid.labels {
+    if label.kind != :tag { continue }
+
+    if not grid.mark(label.at.row, label.at.column - 1).is_line {
+      fail Mistake(label.at, "the tag {label.text} has to come right after a line, as in |A")
+    }
+
+    tags[Position { ..label.at, column: label.at.column - 1 }] = label.text
+  }
+
+  tags
+}
+
+// A long line may repeat its tag.
+fn tag_of(tags: Tags, line: [Position]) -> Text {
+  var found: Text? = none
+  for at in line {
+    tag = tags.get(at) else continue
+    if found is some(first) and first != tag {
+      fail Mistake(at, "this line is tagged both {first} and {tag}")
+    }
+
+    found = tag
+  }
+
+  found else fail Mistake(line[0], "this line needs a tag right after one of its marks, as in |A")
+}
+
+// Equipment is closed by its tag, so a tag has to mean just one thing.
+fn check_tags_differ(equipment: [Equipment]) {
+  var seen = Map<Text, Position>()
+  for piece in equipment {
+    if seen.get(piece.tag) is some(first) {
+      fail Mistake(piece.at, "{piece.tag} is already the tag of what's at {first}")
+    }
+
+    seen[piece.tag] = piece.at
+  }
+}
+
+fn is_shaft(grid: Grid, row: Int, column: Int) -> Bool {
+  grid.mark(row, column) is :shaft | :crossing
+}
+
+fn check_door_has_shaft(grid: Grid, at: Position, mark: Mark) {
+  if mark == :left_door and not is_shaft(grid, at.row, at.column + 1)
+      or mark == :right_door and not is_shaft(grid, at.row, at.column - 1) {
+    fail Mistake(at, "a door has to point away from a shaft that it touches, as in <| or |>")
+  }
+}
+
+fn trace_elevator(grid: Grid, tags: Tags, top: Position) -> Equipment {
+  var shaft = List<Position>(), stops = List<Stop>(), passes = List<Text>(), at = top
+  while is_shaft(grid, at.row, at.column) {
+    shaft.push(at)
+    doors = doors_beside(grid, at)
+    if doors.is_empty() and grid.rows[at.row].floor is some(floor) { passes.push(floor) }
+    stops.append(doors)
+    at.row += 1
+  }
+
+  tag = tag_of(tags, shaft)
+  if stops.all(stop => stop.at.row == stops[0].at.row) {
+    fail Mistake(top, "elevator {tag} needs doors on two floors or more")
+  }
+
+  Equipment { kind: :elevator, tag, at: top, stops, passes }
+}
+
+// The stops that an elevator makes at one mark of its shaft.
+fn doors_beside(grid: Grid, shaft: Position) -> List<Stop> {
+  var stops = List<Stop>()
+  if grid.mark(shaft.row, shaft.column - 1) == :left_door {
+    stops.push(door_at(grid, Position { ..shaft, column: shaft.column - 1 }, :left))
+  }
+
+  if grid.mark(shaft.row, shaft.column + 1) == :right_door {
+    stops.push(door_at(grid, Position { ..shaft, column: shaft.column + 1 }, :right))
+  }
+
+  stops
+}
+
+fn door_at(grid: Grid, at: Position, side: Side) -> Stop {
+  Stop { area: grid.area_at(at), at, door: side }
+}
