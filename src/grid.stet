@@ -5,14 +5,18 @@ import ./mistakes { Mistake, Position }
 import ./station { Area }
 
 // A line is what runs between floors. It has a tag beside one of its marks.
-pub table Mark | is_floor: Bool | is_line: Bool {
-  blank        | false          | false
-  floor        | true           | false
-  left_door    | true           | false
-  right_door   | true           | false
-  crossing     | true           | false
-  shaft        | false          | true
-  tag          | false          | false
+pub table Mark   | is_floor: Bool | is_line: Bool {
+  blank          | false          | false
+  floor          | true           | false
+  left_door      | true           | false
+  right_door     | true           | false
+  crossing       | true           | false
+  shaft          | false          | true
+  stairs         | false          | true
+  up_escalator   | false          | true
+  down_escalator | false          | true
+  ramp           | false          | true
+  tag            | false          | false
 }
 
 // `area` is set if the mark is part of a floor.
@@ -47,13 +51,17 @@ pub fn Grid.area_at(self, at: Position) -> Size {
 }
 
 table mark_for(symbol: u8) -> Mark? {
-  ' '  => :blank
-  '='  => :floor
-  '<'  => :left_door
-  '>'  => :right_door
-  '+'  => :crossing
-  '|'  => :shaft
-  else => none
+  ' '         => :blank
+  '='         => :floor
+  '<'         => :left_door
+  '>'         => :right_door
+  '+'         => :crossing
+  '|'         => :shaft
+  '#'         => :stairs
+  '^'         => :up_escalator
+  'v'         => :down_escalator
+  '/' or '\\' => :ramp
+  else        => none
 }
 
 const tag_symbols = ascii_set_where(symbol => symbol is 'A'..='Z' | '0'..='9')

@@ -9,13 +9,19 @@ pub data Area { sketch: Size, floor: Text, at: Position, place_names: List<Text>
 // A named point in an area.
 pub data Place { name: Text, area: Size, column: Size }
 
-pub type Kind = elevator
+pub type Kind = elevator | ramp | escalator | stairs
 
 // As it's drawn.
 pub type Side = left | right
 
 // Where a piece of equipment meets an area. `door` is the side that an elevator opens on there.
-pub data Stop { area: Size, at: Position, door: Side? = none }
+pub data Stop {
+  area: Size,
+  at: Position,
+  door: Side? = none,
+  can_enter: Bool = true,
+  can_leave: Bool = true,
+}
 
 // Anything that leads from one area to another.
 pub data Equipment {
@@ -41,4 +47,9 @@ pub fn Equipment.name(self) -> Text { "{@kind.name} {@tag}" }
 pub fn Area.label(self) -> Text {
   if @place_names.is_empty() { return "the area on {@floor} at {@at}" }
   "{@place_names.join(" / ")} ({@floor})"
+}
+
+// Makes the two stops of something that only leads from `entry` to `exit`.
+pub fn one_way(entry: Stop, exit: Stop) -> List<Stop> {
+  [Stop { ..entry, can_leave: false }, Stop { ..exit, can_enter: false }]
 }

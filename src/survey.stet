@@ -22,6 +22,8 @@ fn describe_equipment(station: Station, equipment: Equipment) -> Text {
   for stop in equipment.stops {
     text.add("- {station.areas[stop.area].label()}")
     if stop.door is some(side) { text.add(", {side.name} door") }
+    if not stop.can_leave { text.add(", way in only") }
+    if not stop.can_enter { text.add(", way out only") }
     text.add("\n")
   }
 

@@ -1,7 +1,7 @@
 // Recovers the equipment from a grid, by following each line from its top to its bottom.
 import ./grid { Grid, Mark }
 import ./mistakes { Mistake, Position }
-import ./station { Equipment, Side, Stop }
+import ./station { Equipment, Kind, Side, Stop, one_way }
 
 // Each tag, by the position of the mark that it's written beside.
 type Tags = Map<Position, Text>
@@ -16,6 +16,8 @@ pub fn find_equipment(grid: Grid) -> List<Equipment> {
       check_door_has_shaft(grid, at, cell.mark)
       if is_shaft(grid, row, column) and not is_shaft(grid, row - 1, column) {
         found.push(trace_elevator(grid, tags, at))
+      } else if flight_mark(grid, row, column) is some(mark) and next_mark(grid, at, :up) is none {
+        found.push(trace_flight(grid, tags, at, mark))
       }
     }
   }
@@ -66,8 +68,10 @@ fn check_tags_differ(equipment: [Equipment]) {
   }
 }
 
+// Elevators
+
 fn is_shaft(grid: Grid, row: Int, column: Int) -> Bool {
-  grid.mark(row, column) is :shaft | :crossing
+  grid.mark(row, column) is :shaft | :crossing and flight_mark(grid, row, column) is none
 }
 
 fn check_door_has_shaft(grid: Grid, at: Position, mark: Mark) {
@@ -111,4 +115,92 @@ fn doors_beside(grid: Grid, shaft: Position) -> List<Stop> {
 
 fn door_at(grid: Grid, at: Position, side: Side) -> Stop {
   Stop { area: grid.area_at(at), at, door: side }
+}
+
+// Flights, which are stairs, escalators and ramps
+
+table Toward | rows: Int | end: Str {
+  up         | -1        | "top"
+  down       | 1         | "bottom"
+}
+
+table flight_kind(mark: Mark) -> Kind? {
+  :stairs                          => :stairs
+  :up_escalator or :down_escalator => :escalator
+  :ramp                            => :ramp
+  else                             => none
+}
+
+// A crossing counts as the flight that's straight above and below it, if there is one.
+fn flight_mark(grid: Grid, row: Int, column: Int) -> Mark? {
+  var mark = grid.mark(row, column)
+  if mark == :crossing and grid.mark(row - 1, column) == grid.mark(row + 1, column) {
+    mark = grid.mark(row - 1, column)
+  }
+
+  if flight_kind(mark) is none { none } else { mark }
+}
+
+// The cells of the next row that touch `at` and pass `test`.
+fn touching(at: Position, toward: Toward, test: fn(Int, Int) -> Bool) -> List<Position> {
+  row = at.row + toward.rows
+  var found = List<Position>()
+  for column in at.column - 1..=at.column + 1 {
+    if test(row, column) { found.push(Position { row, column }) }
+  }
+
+  found
+}
+
+// Where the flight at `at` goes on, or none if it ends there.
+fn next_mark(grid: Grid, at: Position, toward: Toward) -> Position? {
+  mark = flight_mark(grid, at.row, at.column)
+  next = touching(at, toward, (row, column) => flight_mark(grid, row, column) == mark)
+  if next.size > 1 {
+    fail Mistake(at, "two lines meet here, so move them further apart")
+  }
+
+  next.first()
+}
+
+fn trace_flight(grid: Grid, tags: Tags, top: Position, mark: Mark) -> Equipment {
+  var line: List<Position> = [top], bottom = top
+  while next_mark(grid, bottom, :down) is some(next) {
+    line.push(next)
+    bottom = next
+  }
+
+  for at in line { check_clear_of_floor(grid, at) }
+
+  upper = landing(grid, top, :up)
+  lower = landing(grid, bottom, :down)
+  stops: List<Stop> = match mark {
+    :up_escalator => one_way(lower, upper)
+    :down_escalator => one_way(upper, lower)
+    else => [upper, lower]
+  }
+
+  kind = flight_kind(mark) else panic("a flight is made of flight marks")
+  Equipment { kind, tag: tag_of(tags, line), at: top, stops }
+}
+
+// A reader couldn't tell whether a flight that brushes a floor stops there.
+fn check_clear_of_floor(grid: Grid, at: Position) {
+  if grid.mark(at.row, at.column) == :crossing { return }
+
+  if grid.mark(at.row, at.column - 1).is_floor or grid.mark(at.row, at.column + 1).is_floor {
+    fail Mistake(at, "this mark is beside a floor: end the line above or below it, or leave a gap")
+  }
+}
+
+// A flight ends on the floor that's straight ahead, or else on the one at a corner.
+fn landing(grid: Grid, end: Position, toward: Toward) -> Stop {
+  floors = touching(end, toward, (row, column) => grid.mark(row, column).is_floor)
+  at = floors.first_where(floor => floor.column == end.column) else match floors {
+    [only] => only
+    [] => fail Mistake(end, "the {toward.end} of this line doesn't touch a floor")
+    else => fail Mistake(end, "the {toward.end} of this line is between two areas")
+  }
+
+  Stop { area: grid.area_at(at), at }
 }

@@ -6,7 +6,8 @@ fn traced(drawing: Str) -> List<Text> {
   station.equipment.map(piece => {
     stops = piece.stops.map(stop => {
       door = if stop.door is some(side) { " {side.name}" } else { "" }
-      station.areas[stop.area].place_names.join("/") + door
+      way = if not stop.can_leave { " in" } else if not stop.can_enter { " out" } else { "" }
+      station.areas[stop.area].place_names.join("/") + door + way
     })
 
     "{piece.name()}: {stops.join(", ")}"
@@ -67,4 +68,57 @@ test "a doubtful elevator is refused" {
     == "line 3, column 10: A is already the tag of what's at line 3, column 6"
   expect mistake_in("1 : <|A\n  : <|")
     == "line 4, column 5: a floor needs its name before the colon"
+}
+
+test "stairs and ramps go both ways, and an escalator goes where it points" {
+  expect traced("""
+    Top    : (a)=====================
+           :  #S1   ^E1  vE2     /R
+           :   #    ^     v     /
+           :    #   ^      v    \\
+    Bottom : (b)=====================
+    """)
+    == ["stairs S1: a, b", "escalator E1: b in, a out", "escalator E2: a in, b out", "ramp R: a, b"]
+}
+
+test "a flight ends at the first floor that it meets" {
+  expect traced("1 : (a)\n  :  #S1\n2 : (b)\n  :  #S2\n3 : (c)")
+    == ["stairs S1: a, b", "stairs S2: b, c"]
+}
+
+test "a flight can go through a gap in a floor, or cross it, without stopping" {
+  expect traced("""
+    Top    : (a)============
+           :     #S     vE
+    Middle : (b) # (c)==+=(d)
+           :     #      v
+    Bottom : (e)============
+    """)
+    == ["stairs S: a, e", "escalator E: a in, e out"]
+}
+
+test "a flight can leave from the end of a floor" {
+  expect traced("1 : (a)\n  :    \\R\n2 :     (b)") == ["ramp R: a, b"]
+}
+
+test "a doubtful flight is refused" {
+  expect mistake_in("1 : ===\n  :  #S\n  :\n2 : ===")
+    == "line 4, column 6: the bottom of this line doesn't touch a floor"
+  expect mistake_in("1 : = =\n  :  #S\n2 : ===")
+    == "line 4, column 6: the top of this line is between two areas"
+  expect mistake_in("1 : ===\n  :  #S\n  : # #\n2 : ===")
+    == "line 4, column 6: two lines meet here, so move them further apart"
+  expect mistake_in("1 : ===\n  : # #S\n  :  #\n2 : ===")
+    == "line 4, column 5: this line needs a tag right after one of its marks, as in |A"
+  expect mistake_in("1 : =====\n  : #T#S\n  :  #\n2 : ===")
+    == "line 5, column 6: two lines meet here, so move them further apart"
+  expect mistake_in("1 : ===\n  :  #S\n2 : =#=\n3 : ===")
+    == "line 5, column 6: this mark is beside a floor: end the line above or below it, or leave a gap"
+}
+
+test "a line can't change its kind on the way" {
+  for (upper, lower) in [("/", "#"), ("^", "v")] {
+    expect mistake_in("1 : ===\n  :  {upper}A\n  :  {lower}\n2 : ===")
+      == "line 4, column 6: the bottom of this line doesn't touch a floor"
+  }
 }
