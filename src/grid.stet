@@ -16,16 +16,19 @@ pub table Mark   | is_floor: Bool | is_line: Bool {
   up_escalator   | false          | true
   down_escalator | false          | true
   ramp           | false          | true
+  gates          | false          | false
   tag            | false          | false
 }
 
 // `area` is set if the mark is part of a floor.
 pub data Cell { mark: Mark = :blank, area: Size? = none }
 
-pub type LabelKind = place | tag
+pub type LabelKind = place | passage | gates | tag
 
 // Writing in a drawing. `at` is its first cell, and `width` includes its brackets.
 pub data Label { kind: LabelKind, text: Text, at: Position, width: Size }
+
+pub fn Label.middle(self) -> Position { Position { ..@at, column: @at.column + @width / 2 } }
 
 pub data Row { floor: Text? = none, cells: List<Cell> = [] }
 
@@ -66,6 +69,10 @@ table mark_for(symbol: u8) -> Mark? {
 
 const tag_symbols = ascii_set_where(symbol => symbol is 'A'..='Z' | '0'..='9')
 
+pub fn is_tag(text: Str) -> Bool {
+  not text.is_empty() and text.skip(0, tag_symbols) == text.size
+}
+
 // One mark, which may be written as several characters.
 data Token { mark: Mark, source: Str, label: LabelKind? = none, text: Str = "" }
 
@@ -73,7 +80,7 @@ fn bracketed(rest: Str, closer: u8, kind: LabelKind, mark: Mark, at: Position) -
   end = rest.find(closer) else fail Mistake(at, "this bracket has no {Char(closer)} after it")
   text = unicode.trim(rest[1..end])
   if text.is_empty() { fail Mistake(at, "these brackets are empty") }
-  if text.bytes.any(symbol => "()=".has(symbol)) {
+  if text.bytes.any(symbol => "()[]\{}=".has(symbol)) {
     fail Mistake(at, "this bracket isn't closed before the next mark")
   }
 
@@ -82,6 +89,8 @@ fn bracketed(rest: Str, closer: u8, kind: LabelKind, mark: Mark, at: Position) -
 
 fn first_token(rest: Str, at: Position) -> Token {
   if rest[0] == '(' { return bracketed(rest, ')', :place, :floor, at) }
+  if rest[0] == '{' { return bracketed(rest, '}', :passage, :floor, at) }
+  if rest[0] == '[' { return bracketed(rest, ']', :gates, :gates, at) }
 
   tag = rest[..rest.skip(0, tag_symbols)]
   if not tag.is_empty() {

@@ -113,8 +113,11 @@ fn find_places(grid: Grid) -> List<Place> {
     }
 
     seen[key] = label.at
-    middle = label.at.column + label.width / 2
-    places.push(Place { name: label.text, area: grid.area_at(label.at), column: middle })
+    places.push(Place {
+      name: label.text,
+      area: grid.area_at(label.at),
+      column: label.middle().column,
+    })
   }
 
   places

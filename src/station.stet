@@ -9,7 +9,7 @@ pub data Area { sketch: Size, floor: Text, at: Position, place_names: List<Text>
 // A named point in an area.
 pub data Place { name: Text, area: Size, column: Size }
 
-pub type Kind = elevator | ramp | escalator | stairs
+pub type Kind = elevator | ramp | escalator | stairs | gate | passage
 
 // As it's drawn.
 pub type Side = left | right

@@ -1,5 +1,7 @@
-// Recovers the equipment from a grid, by following each line from its top to its bottom.
-import ./grid { Grid, Mark }
+// Recovers the equipment from a grid, by following each line from its top to its bottom, and by
+// reading the gates and passages that are written in the floors.
+import unicode
+import ./grid { Grid, Label, Mark, is_tag }
 import ./mistakes { Mistake, Position }
 import ./station { Equipment, Kind, Side, Stop, one_way }
 
@@ -22,6 +24,12 @@ pub fn find_equipment(grid: Grid) -> List<Equipment> {
     }
   }
 
+  for label in grid.labels {
+    if label.kind == :gates { found.append(read_gates(grid, label)) }
+  }
+
+  found.append(find_passages(grid))
+  found.sort_by(piece => (piece.at.row, piece.at.column))
   check_tags_differ(found)
   found
 }
@@ -203,4 +211,63 @@ fn landing(grid: Grid, end: Position, toward: Toward) -> Stop {
   }
 
   Stop { area: grid.area_at(at), at }
+}
+
+// Gates and passages
+
+fn checked_tag(text: Str, at: Position) -> Text {
+  if not is_tag(text) {
+    fail Mistake(at, "\"{text}\" isn't a tag of capital letters and digits")
+  }
+
+  text
+}
+
+// A gate line is several gates side by side, such as [G1> <G2 G3].
+fn read_gates(grid: Grid, label: Label) -> List<Equipment> {
+  left = beside_gates(grid, label, label.at.column - 1)
+  right = beside_gates(grid, label, label.at.column + label.width)
+  label.text.words().map(word => {
+    (tag, stops): (Str, List<Stop>) = if word.strip_suffix(">") is some(rest) {
+      (rest, one_way(left, right))
+    } else if word.strip_prefix("<") is some(rest) {
+      (rest, one_way(right, left))
+    } else {
+      (word, [left, right])
+    }
+
+    Equipment { kind: :gate, tag: checked_tag(tag, label.at), at: label.at, stops }
+  })
+}
+
+fn beside_gates(grid: Grid, label: Label, column: Int) -> Stop {
+  area = grid.cell(label.at.row, column).area
+    else fail Mistake(label.at, "gates need a floor on both sides")
+  Stop { area, at: Position { ..label.at, column } }
+}
+
+fn find_passages(grid: Grid) -> List<Equipment> {
+  var ends_by_tag = Map<Text, List<Stop>>()
+  for label in grid.labels {
+    if label.kind != :passage { continue }
+
+    end = Stop { area: grid.area_at(label.at), at: label.middle() }
+    ends_by_tag.get_or_insert(checked_tag(label.text, label.at), []).push(end)
+  }
+
+  ends_by_tag.map((tag, ends) => join_passage(grid, tag, ends))
+}
+
+fn join_passage(grid: Grid, tag: Str, ends: List<Stop>) -> Equipment {
+  [first, second] =
+    ends else fail Mistake(ends[0].at, "passage {tag} needs 2 ends, and has {ends.size}")
+
+  // A passage counts as step-free, so it mustn't hide a change of level.
+  from = grid.areas[first.area].floor
+  to = grid.areas[second.area].floor
+  if unicode.name_key(from) != unicode.name_key(to) {
+    fail Mistake(second.at, "passage {tag} has to be level, but it joins {from} to {to}")
+  }
+
+  Equipment { kind: :passage, tag, at: first.at, stops: ends }
 }

@@ -122,3 +122,30 @@ test "a line can't change its kind on the way" {
       == "line 4, column 6: the bottom of this line doesn't touch a floor"
   }
 }
+
+test "gates divide a floor, and each may be one-way" {
+  expect traced("Hall : (a)[G1> <G2 WIDE](b)")
+    == ["gate G1: a in, b out", "gate G2: b in, a out", "gate WIDE: a, b"]
+}
+
+test "a passage continues in another sketch" {
+  expect traced("Subway : (a)\{P}\nsketch Annex\nStreet : (b)\nsubway : \{P}=(c)")
+    == ["passage P: a, c"]
+}
+
+test "floors of one name in two sketches aren't joined without a passage" {
+  station = drawn("Subway : (a)\nsketch Annex\nSubway : (b)")
+  expect station.areas.size == 2 and station.equipment.is_empty()
+}
+
+test "a doubtful gate or passage is refused" {
+  expect mistake_in("1 : =[G] =") == "line 3, column 6: gates need a floor on both sides"
+  expect mistake_in("1 : =[<G>]=")
+    == "line 3, column 6: \"<G\" isn't a tag of capital letters and digits"
+  expect mistake_in("1 : =[G G]=")
+    == "line 3, column 6: G is already the tag of what's at line 3, column 6"
+  expect mistake_in("1 : \{P}") == "line 3, column 6: passage P needs 2 ends, and has 1"
+  expect mistake_in("1 : \{P} \{P} \{P}") == "line 3, column 6: passage P needs 2 ends, and has 3"
+  expect mistake_in("1 : \{P}\n2 : \{P}")
+    == "line 4, column 6: passage P has to be level, but it joins 1 to 2"
+}
