@@ -24,7 +24,7 @@ pub fn read_station(source: Str) -> Station {
 
   places = find_places(draft.grid)
   equipment = tracing.find_equipment(draft.grid)
-  Station { name, sketches: draft.sketches, areas: draft.grid.areas, places, equipment }
+  Station(name, draft.sketches, draft.grid.areas, places, equipment)
 }
 
 fn Draft.add_line(edit self, row: Size, line: Str) {

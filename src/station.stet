@@ -33,12 +33,36 @@ pub data Equipment {
   passes: List<Text> = [],
 }
 
-pub data Station {
-  name: Text,
-  sketches: List<Sketch>,
-  areas: List<Area>,
-  places: List<Place>,
-  equipment: List<Equipment>,
+pub type Station {
+  pub readonly name: Text,
+  pub readonly sketches: List<Sketch>,
+  pub readonly areas: List<Area>,
+  pub readonly places: List<Place>,
+  pub readonly equipment: List<Equipment>,
+  // For each area, the equipment that stops there.
+  pub readonly nearby: List<List<Size>>,
+}
+
+pub fn Station.new(
+  name: Str,
+  take sketches: List<Sketch>,
+  take areas: List<Area>,
+  take places: List<Place>,
+  take equipment: List<Equipment>,
+) -> Station {
+  nearby = index_by_area(equipment, areas.size)
+  Station { name, sketches, areas, places, equipment, nearby }
+}
+
+fn index_by_area(equipment: [Equipment], area_count: Size) -> List<List<Size>> {
+  var nearby = List.filled(area_count, List<Size>())
+  for index, piece in equipment {
+    for stop in piece.stops {
+      if nearby[stop.area].last() != index { nearby[stop.area].push(index) }
+    }
+  }
+
+  nearby
 }
 
 pub fn Equipment.name(self) -> Text { "{@kind.name} {@tag}" }
