@@ -1,6 +1,8 @@
 // These tests run the real main on a simulated machine.
 import server/scenarios { CommandResult, run_command, start_command, write_file }
 
+const harbour: Str = embed "../examples/harbour-road.station"
+
 const halt = """
   station Halt
   sketch Main
@@ -8,7 +10,7 @@ const halt = """
   """
 
 fn with_tool(scene: fn()) {
-  scenarios.run(main, autostart: false, files: [("halt", halt)], scene)
+  scenarios.run(main, autostart: false, files: [("halt", halt), ("harbour", harbour)], scene)
 }
 
 fn refused(message: Str) -> CommandResult {
@@ -59,5 +61,31 @@ test "areas lists each elevator's doors, and the floors that it passes" with sce
       - no door on Middle
 
       """)
+  })
+}
+
+test "route writes directions, whatever the case of the names" with scenarios {
+  expected = """
+    Harbour Road: from Dock Lane to Ticket hall
+
+    1. Start at Dock Lane (Quay).
+    2. Go south to ramp R1. Follow it down to Concourse.
+    3. Go south to gate G3. Pass through it.
+    4. Go south to passage SUBWAY. Follow it to its other end, in Main hall.
+    5. Go west to gate G1. Pass through it.
+    6. Go west to Ticket hall.
+
+    """
+  with_tool(() => {
+    expect run_command("route harbour --from 'dock lane' --to 'TICKET HALL'")
+      == CommandResult { stdout: expected }
+  })
+}
+
+test "route exits with 1 if there's no route, and refuses a place that isn't drawn" with scenarios {
+  with_tool(() => {
+    expect run_command("route halt --from Lane --to Yard").exit_code == 1
+    expect run_command("route halt --from Lane --to Pier")
+      == refused("Halt has no place called Pier. It has: Lane, Yard")
   })
 }

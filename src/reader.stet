@@ -85,12 +85,23 @@ fn Draft.add_statement(edit self, row: Size, line: Str) {
       @sketches.push(Sketch { name: rest })
       @floors.clear()
     }
+    :sides => {
+      [left, right] = rest.words().list() else fail keyword.misused(row)
+      if @sketches.is_empty() {
+        fail Mistake.in_row(row, "sides has to come after its sketch line")
+      }
+
+      edit sketch = @sketches[@sketches.size - 1]
+      sketch.left = left
+      sketch.right = right
+    }
   }
 }
 
 table Keyword | example: Str {
   station     | "Riverside"
   sketch      | "Main hall"
+  sides       | "west east"
 }
 
 fn Keyword.misused(self, row: Size) -> Mistake {

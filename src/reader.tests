@@ -42,5 +42,8 @@ test "a mistake in a statement is refused" {
   expect mistake_in("") == "line 1, column 1: no floor is drawn"
   expect mistake_in("station B") == "line 3, column 1: the station already has a name"
   expect mistake_in("sketch") == "line 3, column 1: expected a line such as: sketch Main hall"
+  expect mistake_in("sides west") == "line 3, column 1: expected a line such as: sides west east"
+  expect mistake_in_file("sides west east")
+    == "line 1, column 1: sides has to come after its sketch line"
   expect mistake_in("Up ===").starts_with("line 3, column 1: a line either begins with one of")
 }

@@ -1,7 +1,9 @@
 // A station, as it's recovered from its sketches.
+import unicode
 import ./mistakes { Position }
 
-pub data Sketch { name: Text }
+// `left` and `right` are what directions call the two sides of the page, such as west and east.
+pub data Sketch { name: Text, left: Text = "left", right: Text = "right" }
 
 // An unbroken stretch of one floor. Anyone can get from any part of it to any other.
 pub data Area { sketch: Size, floor: Text, at: Position, place_names: List<Text> = [] }
@@ -63,6 +65,20 @@ fn index_by_area(equipment: [Equipment], area_count: Size) -> List<List<Size>> {
   }
 
   nearby
+}
+
+pub fn Station.find_place(self, name: Str) -> Place? {
+  key = unicode.name_key(name)
+  @places.first_where(place => unicode.name_key(place.name) == key)
+}
+
+pub fn Station.sketch_of(self, area: Size) -> read Sketch { @sketches[@areas[area].sketch] }
+
+pub fn Sketch.name_of(self, side: Side) -> Str {
+  match side {
+    :left => @left
+    :right => @right
+  }
 }
 
 pub fn Equipment.name(self) -> Text { "{@kind.name} {@tag}" }

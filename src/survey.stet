@@ -21,7 +21,10 @@ fn describe_equipment(station: Station, equipment: Equipment) -> Text {
   var text = "{equipment.name()}:\n"
   for stop in equipment.stops {
     text.add("- {station.areas[stop.area].label()}")
-    if stop.door is some(side) { text.add(", {side.name} door") }
+    if stop.door is some(side) {
+      text.add(", {station.sketch_of(stop.area).name_of(side)} door")
+    }
+
     if not stop.can_leave { text.add(", way in only") }
     if not stop.can_enter { text.add(", way out only") }
     text.add("\n")

@@ -1,0 +1,22 @@
+station Harbour Road
+
+sketch Main hall
+sides west east
+Street    : (High Street)<+==============
+          :               |A #S1  ^E1 vE2
+          :               |   #   ^   v
+Concourse :               |>==(Ticket hall)==[G1 G2]==(Paid area)==<+=={SUBWAY}
+          :                                           #S2     ^E3   |B
+Mezzanine :                          (Lost property)======    ^     |
+          :                                             #S3   ^     |
+Tracks    :                                    (Platform 1)========<|
+
+sketch Dock side
+sides south north
+Quay      :                          ===(Dock Lane)
+          :                          /R1
+          :                         /
+Concourse : {SUBWAY}=======<+==[G3]====
+          :    #S4     ^E4  |C
+          :     #      ^    |
+Tracks    :   (Platform 2)==+>=
