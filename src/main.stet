@@ -2,28 +2,31 @@
 import cli
 import io
 import system
-import ./directions
+import ./conditions { Conditions, Needs }
 import ./mistakes { Mistake }
 import ./reader
-import ./search
-import ./station { Place, Station }
+import ./reports { Report }
+import ./station { Kind, Place, Station }
 import ./survey
 
 // Finds routes through a station that's drawn in cross section.
-type Command =
-  | route(station: cli.File, RouteOptions)  // write directions
-  | areas(station: cli.File)                // list the areas and equipment in the sketches
+data Options {
+  step_free: Bool,    // use no stairs or escalators
+  avoid: List<Kind>,  // use nothing of this kind
+  command: Command,
+}
 
-data RouteOptions {
+type Command =
+  | route(station: cli.File, Ends)  // write directions
+  | areas(station: cli.File)        // list the areas and equipment in the sketches
+
+data Ends {
   from: Text,  // where the passenger is
   to: Text,    // where the passenger is going
 }
 
-Command is cli.Cli
-RouteOptions is cli.Cli { from as "--from PLACE", to as "--to PLACE" }
-
-// What to print. `has_access` is false if it says that some place can't be reached.
-data Answer { text: Text, has_access: Bool }
+Options is cli.Cli { avoid as "--avoid", command as "COMMAND" }
+Ends is cli.Cli { from as "--from PLACE", to as "--to PLACE" }
 
 // Input that can't be used, with the message for the user.
 data Refusal { message: Text }
@@ -48,31 +51,31 @@ fn named_place(station: Station, name: Str) -> Place {
   }
 }
 
-fn answer_route(station: Station, options: RouteOptions) -> Answer {
-  from = named_place(station, options.from)
-  to = named_place(station, options.to)
-  heading = "{station.name}: from {from.name} to {to.name}\n\n"
-  route = search.shortest_route(station, station.equipment.map(_ => true), [from.area], [to.area])
-    else return Answer { text: heading + "There is no route.\n", has_access: false }
-  Answer { text: heading + directions.describe(station, route, from, to), has_access: true }
+fn load_conditions(options: Options) -> Conditions {
+  Conditions { needs: Needs { step_free: options.step_free, avoids: options.avoid } }
 }
 
-fn run(command: Command) -> Answer {
-  match command {
-    :route(file, options) => answer_route(load_station(file), options)
-    :areas(file) => Answer { text: survey.describe(load_station(file)), has_access: true }
+fn run(options: Options) -> Report {
+  match options.command {
+    :route(file, ends) => {
+      station = load_station(file)
+      from = named_place(station, ends.from)
+      to = named_place(station, ends.to)
+      reports.route_report(station, load_conditions(options), from, to)
+    }
+    :areas(file) => Report { text: survey.describe(load_station(file)), has_access: true }
   }
 }
 
 fn main() -> u8 {
-  command = cli.read<Command>("stepfree") catch e { return cli.report(e) }
-  answer = run(command) catch refusal {
+  options = cli.read<Options>("stepfree") catch e { return cli.report(e) }
+  report = run(options) catch refusal {
     return io.report(2, "stepfree: {system.unquoted_line(refusal.message)}")
   }
 
-  io.with_stdout(add => add(answer.text)) catch e {
+  io.with_stdout(add => add(report.text)) catch e {
     return io.report(3, "stepfree: the output is incomplete: {e}")
   }
 
-  if answer.has_access { 0 } else { 1 }
+  if report.has_access { 0 } else { 1 }
 }

@@ -67,6 +67,7 @@ test "areas lists each elevator's doors, and the floors that it passes" with sce
 test "route writes directions, whatever the case of the names" with scenarios {
   expected = """
     Harbour Road: from Dock Lane to Ticket hall
+    Needs: none given
 
     1. Start at Dock Lane (Quay).
     2. Go south to ramp R1. Follow it down to Concourse.
@@ -87,5 +88,29 @@ test "route exits with 1 if there's no route, and refuses a place that isn't dra
     expect run_command("route halt --from Lane --to Yard").exit_code == 1
     expect run_command("route halt --from Lane --to Pier")
       == refused("Halt has no place called Pier. It has: Lane, Yard")
+  })
+}
+
+// The equipment in the directions that a command prints.
+fn equipment_used(arguments: Str) -> Text {
+  steps = run_command(arguments).stdout.lines().filter(line => line.contains(". Go "))
+  steps
+    .filter_map(step => {
+      (_, after) = step.cut_text(" to ")
+      (name, rest) = (try after).cut_text(". ")
+      if rest is none { none } else { "{name}" }
+    })
+    .join(", ")
+}
+
+test "a route suits the passenger's needs" with scenarios {
+  with_tool(() => {
+    down = "route harbour --from 'High Street' --to 'Ticket hall'"
+    expect equipment_used("{down} --step-free") == "elevator A"
+    expect equipment_used("{down} --avoid elevator") == "stairs S1"
+    expect equipment_used("{down} --avoid elevator --avoid stairs") == "escalator E2"
+
+    refusal = run_command("{down} --step-free --avoid elevator")
+    expect refusal.exit_code == 1 and refusal.stdout.contains("Needs: step-free, no elevators\n")
   })
 }

@@ -11,7 +11,14 @@ pub data Area { sketch: Size, floor: Text, at: Position, place_names: List<Text>
 // A named point in an area.
 pub data Place { name: Text, area: Size, column: Size }
 
-pub type Kind = elevator | ramp | escalator | stairs | gate | passage
+pub table Kind | plural: Str {
+  elevator     | "elevators"
+  ramp         | "ramps"
+  escalator    | "escalators"
+  stairs       | "stairs"
+  gate         | "gates"
+  passage      | "passages"
+}
 
 // As it's drawn.
 pub type Side = left | right

@@ -1,0 +1,29 @@
+// Writes the answers that the commands print.
+import ./conditions { Conditions, Needs }
+import ./directions
+import ./journeys { Journey }
+import ./station { Place, Station }
+
+// `has_access` is false if the text says that some place can't be reached.
+pub data Report { text: Text, has_access: Bool }
+
+pub fn route_report(station: Station, conditions: Conditions, from: Place, to: Place) -> Report {
+  heading = "{station.name}: from {from.name} to {to.name}\n{describe_conditions(conditions)}\n"
+  journey = Journey { starts: [from.area], goals: [to.area] }
+  route = journeys.find_route(station, conditions, journey)
+    else return Report { text: heading + "There is no route.\n", has_access: false }
+  Report { text: heading + directions.describe(station, route, from, to), has_access: true }
+}
+
+// An answer is often passed on, so it says who it's for.
+fn describe_conditions(conditions: Conditions) -> Text {
+  "Needs: {describe_needs(conditions.needs)}\n"
+}
+
+fn describe_needs(needs: Needs) -> Text {
+  var parts = List<Text>()
+  if needs.step_free { parts.push("step-free") }
+  for kind in needs.avoids { parts.push_unique("no {kind.plural}") }
+
+  if parts.is_empty() { "none given" } else { parts.join(", ") }
+}
