@@ -20,3 +20,13 @@ Concourse : {SUBWAY}=======<+==[G3]====
           :    #S4     ^E4  |C
           :     #      ^    |
 Tracks    :   (Platform 2)==+>=
+
+// Clear widths of the gates and the elevators' doors.
+width G1 55cm
+width G2 90cm
+width G3 90cm
+width A 110cm
+width B 80cm
+width C 110cm
+
+slope R1 1:10

@@ -1,12 +1,24 @@
 // Decides which equipment a passenger can use.
+import ./measures { Slope, Width }
 import ./station { Equipment, Kind }
 
-pub data Needs { step_free: Bool = false, avoids: List<Kind> = [] }
+pub data Needs {
+  step_free: Bool = false,
+  avoids: List<Kind> = [],
+  width: Width? = none,
+  steepest: Slope? = none,
+}
 
 pub data Conditions { needs: Needs = Needs {} }
 
 // A reason that a piece of equipment can't be used.
-pub type Barrier = has_steps | avoided
+pub type Barrier =
+  | has_steps
+  | avoided
+  | too_narrow(Width)
+  | unknown_width
+  | too_steep(Slope)
+  | unknown_slope
 
 table has_steps(kind: Kind) -> Bool {
   :stairs or :escalator                   => true
@@ -18,7 +30,28 @@ pub fn Conditions.barriers(self, piece: Equipment) -> List<Barrier> {
   var barriers = List<Barrier>()
   if @needs.step_free and has_steps(piece.kind) { barriers.push(:has_steps) }
   if @needs.avoids.has(piece.kind) { barriers.push(:avoided) }
+  if @needs.width_barrier(piece) is some(barrier) { barriers.push(barrier) }
+  if @needs.slope_barrier(piece) is some(barrier) { barriers.push(barrier) }
   barriers
+}
+
+// Gates and elevator doors are where a wheelchair gets stuck, so they're only trusted once
+// measured.
+fn Needs.width_barrier(self, piece: Equipment) -> Barrier? {
+  needed = try @width
+  if piece.width is some(width) {
+    return if width.cm < needed.cm { :too_narrow(width) } else { none }
+  }
+
+  if piece.kind is :gate | :elevator { :unknown_width } else { none }
+}
+
+fn Needs.slope_barrier(self, piece: Equipment) -> Barrier? {
+  steepest = try @steepest
+  if piece.kind != :ramp { return none }
+
+  slope = piece.slope else return :unknown_slope
+  if slope.run < steepest.run { :too_steep(slope) } else { none }
 }
 
 pub fn Conditions.allows(self, piece: Equipment) -> Bool { @barriers(piece).is_empty() }

@@ -3,6 +3,7 @@ import cli
 import io
 import system
 import ./conditions { Conditions, Needs }
+import ./measures { Slope, Width }
 import ./mistakes { Mistake }
 import ./reader
 import ./reports { Report }
@@ -13,6 +14,8 @@ import ./survey
 data Options {
   step_free: Bool,    // use no stairs or escalators
   avoid: List<Kind>,  // use nothing of this kind
+  width: Width?,      // use nothing narrower than this, as in 75cm
+  steepest: Slope?,   // use no ramp steeper than this, as in 1:12
   command: Command,
 }
 
@@ -25,7 +28,13 @@ data Ends {
   to: Text,    // where the passenger is going
 }
 
-Options is cli.Cli { avoid as "--avoid", command as "COMMAND" }
+Options is cli.Cli {
+  avoid as "--avoid KIND",
+  width as "--width WIDTH",
+  steepest as "--steepest SLOPE",
+  command as "COMMAND"
+}
+
 Ends is cli.Cli { from as "--from PLACE", to as "--to PLACE" }
 
 // Input that can't be used, with the message for the user.
@@ -52,7 +61,14 @@ fn named_place(station: Station, name: Str) -> Place {
 }
 
 fn load_conditions(options: Options) -> Conditions {
-  Conditions { needs: Needs { step_free: options.step_free, avoids: options.avoid } }
+  needs = Needs {
+    step_free: options.step_free,
+    avoids: options.avoid,
+    width: options.width,
+    steepest: options.steepest,
+  }
+
+  Conditions { needs }
 }
 
 fn run(options: Options) -> Report {

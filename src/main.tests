@@ -114,3 +114,14 @@ test "a route suits the passenger's needs" with scenarios {
     expect refusal.exit_code == 1 and refusal.stdout.contains("Needs: step-free, no elevators\n")
   })
 }
+
+test "a route suits the passenger's width and the slope that they can manage" with scenarios {
+  with_tool(() => {
+    across = "route harbour --from 'Dock Lane' --to 'Ticket hall'"
+    expect equipment_used("{across} --width 75cm --steepest 1:10")
+      == "ramp R1, gate G3, passage SUBWAY, gate G2"
+    expect run_command("{across} --width 91cm").exit_code == 1
+    expect run_command("{across} --steepest 1:12").exit_code == 1
+    expect run_command("{across} --steepest 5").exit_code == 2
+  })
+}

@@ -2,9 +2,14 @@
 // describes the format.
 import unicode
 import ./grid { Grid }
+import ./measures { Slope, Width }
 import ./mistakes { Mistake, Position }
-import ./station { Place, Sketch, Station }
+import ./station { Equipment, Place, Sketch, Station }
 import ./tracing
+
+// A statement about something that may be drawn later in the file.
+data Measurement { row: Size, tag: Text, measure: Measure }
+type Measure = width(Width) | slope(Slope)
 
 // What has been read so far.
 type Draft {
@@ -13,6 +18,7 @@ type Draft {
   grid: Grid = Grid(),
   // The floors of the latest sketch, by `unicode.name_key`.
   floors: Set<Text> = Set(),
+  measurements: List<Measurement> = [],
 }
 
 pub fn read_station(source: Str) -> Station {
@@ -23,7 +29,8 @@ pub fn read_station(source: Str) -> Station {
   if draft.grid.areas.is_empty() { fail Mistake.in_row(0, "no floor is drawn") }
 
   places = find_places(draft.grid)
-  equipment = tracing.find_equipment(draft.grid)
+  var equipment = tracing.find_equipment(draft.grid)
+  record_measurements(edit equipment, draft.measurements)
   Station(name, draft.sketches, draft.grid.areas, places, equipment)
 }
 
@@ -95,6 +102,16 @@ fn Draft.add_statement(edit self, row: Size, line: Str) {
       sketch.left = left
       sketch.right = right
     }
+    :width => {
+      [tag, value] = rest.words().list() else fail keyword.misused(row)
+      width = Width.read(value) else fail keyword.misused(row)
+      @measurements.push(Measurement { row, tag, measure: :width(width) })
+    }
+    :slope => {
+      [tag, value] = rest.words().list() else fail keyword.misused(row)
+      slope = Slope.read(value) else fail keyword.misused(row)
+      @measurements.push(Measurement { row, tag, measure: :slope(slope) })
+    }
   }
 }
 
@@ -102,6 +119,8 @@ table Keyword | example: Str {
   station     | "Riverside"
   sketch      | "Main hall"
   sides       | "west east"
+  width       | "G1 90cm"
+  slope       | "R1 1:12"
 }
 
 fn Keyword.misused(self, row: Size) -> Mistake {
@@ -132,4 +151,35 @@ fn find_places(grid: Grid) -> List<Place> {
   }
 
   places
+}
+
+fn record_measurements(edit equipment: List<Equipment>, measurements: [Measurement]) {
+  var by_tag = Map<Text, Size>()
+  for index, piece in equipment { by_tag[piece.tag] = index }
+
+  for measurement in measurements {
+    index = by_tag.get(measurement.tag.upper_ascii())
+      else fail Mistake.in_row(measurement.row, "nothing is tagged {measurement.tag}")
+    record_measure(edit equipment[index], measurement.row, measurement.measure)
+  }
+}
+
+fn record_measure(edit piece: Equipment, row: Size, measure: Measure) {
+  match measure {
+    :width(width) => {
+      if piece.width is not none {
+        fail Mistake.in_row(row, "{piece.name()} already has a width")
+      }
+
+      piece.width = width
+    }
+    :slope(slope) => {
+      if piece.kind != :ramp { fail Mistake.in_row(row, "{piece.name()} isn't a ramp") }
+      if piece.slope is not none {
+        fail Mistake.in_row(row, "{piece.name()} already has a slope")
+      }
+
+      piece.slope = slope
+    }
+  }
 }

@@ -47,3 +47,23 @@ test "a mistake in a statement is refused" {
     == "line 1, column 1: sides has to come after its sketch line"
   expect mistake_in("Up ===").starts_with("line 3, column 1: a line either begins with one of")
 }
+
+const ramp_and_gate = "1 : =[G]=\n  :     /R\n2 :     =\n"
+
+test "a measurement may come before or after its equipment" {
+  [gate, ramp] =
+    drawn("width g 60cm\n{ramp_and_gate}slope R 1:12").equipment else panic("two are drawn")
+  expect gate.width == Width { cm: 60 } and gate.slope is none
+  expect ramp.slope == Slope { run: 12 } and ramp.width is none
+}
+
+test "a doubtful measurement is refused" {
+  expect mistake_in(ramp_and_gate + "width G 900")
+    == "line 6, column 1: expected a line such as: width G1 90cm"
+  expect mistake_in(ramp_and_gate + "width H 90cm") == "line 6, column 1: nothing is tagged H"
+  expect mistake_in(ramp_and_gate + "slope G 1:12") == "line 6, column 1: gate G isn't a ramp"
+  expect mistake_in(ramp_and_gate + "width G 90cm\nwidth G 60cm")
+    == "line 7, column 1: gate G already has a width"
+  expect mistake_in(ramp_and_gate + "slope R 1:8\nslope R 1:20")
+    == "line 7, column 1: ramp R already has a slope"
+}

@@ -24,6 +24,8 @@ fn describe_needs(needs: Needs) -> Text {
   var parts = List<Text>()
   if needs.step_free { parts.push("step-free") }
   for kind in needs.avoids { parts.push_unique("no {kind.plural}") }
+  if needs.width is some(width) { parts.push("a clear width of {width}") }
+  if needs.steepest is some(slope) { parts.push("no ramp steeper than {slope}") }
 
   if parts.is_empty() { "none given" } else { parts.join(", ") }
 }

@@ -1,5 +1,6 @@
 // A station, as it's recovered from its sketches.
 import unicode
+import ./measures { Slope, Width }
 import ./mistakes { Position }
 
 // `left` and `right` are what directions call the two sides of the page, such as west and east.
@@ -40,6 +41,9 @@ pub data Equipment {
   stops: List<Stop>,
   // The floors that an elevator's shaft goes through without a door.
   passes: List<Text> = [],
+  // These are none if the team hasn't recorded them.
+  width: Width? = none,
+  slope: Slope? = none,
 }
 
 pub type Station {

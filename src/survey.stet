@@ -18,7 +18,11 @@ pub fn describe(station: Station) -> Text {
 }
 
 fn describe_equipment(station: Station, equipment: Equipment) -> Text {
-  var text = "{equipment.name()}:\n"
+  var text = equipment.name()
+  if equipment.width is some(width) { text.add(", {width} wide") }
+  if equipment.slope is some(slope) { text.add(", slope {slope}") }
+  text.add(":\n")
+
   for stop in equipment.stops {
     text.add("- {station.areas[stop.area].label()}")
     if stop.door is some(side) {
