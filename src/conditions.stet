@@ -1,5 +1,6 @@
 // Decides which equipment a passenger can use.
 import ./measures { Slope, Width }
+import ./outages { Outages }
 import ./station { Equipment, Kind }
 
 pub data Needs {
@@ -9,7 +10,7 @@ pub data Needs {
   steepest: Slope? = none,
 }
 
-pub data Conditions { needs: Needs = Needs {} }
+pub data Conditions { needs: Needs = Needs {}, outages: Outages = Outages() }
 
 // A reason that a piece of equipment can't be used.
 pub type Barrier =
@@ -19,6 +20,7 @@ pub type Barrier =
   | unknown_width
   | too_steep(Slope)
   | unknown_slope
+  | closed(reason: Text)
 
 table has_steps(kind: Kind) -> Bool {
   :stairs or :escalator                   => true
@@ -32,6 +34,7 @@ pub fn Conditions.barriers(self, piece: Equipment) -> List<Barrier> {
   if @needs.avoids.has(piece.kind) { barriers.push(:avoided) }
   if @needs.width_barrier(piece) is some(barrier) { barriers.push(barrier) }
   if @needs.slope_barrier(piece) is some(barrier) { barriers.push(barrier) }
+  if @outages.get(piece.tag) is some(reason) { barriers.push(:closed(reason)) }
   barriers
 }
 

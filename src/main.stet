@@ -5,6 +5,7 @@ import system
 import ./conditions { Conditions, Needs }
 import ./measures { Slope, Width }
 import ./mistakes { Mistake }
+import ./outages { Outages }
 import ./reader
 import ./reports { Report }
 import ./station { Kind, Place, Station }
@@ -12,10 +13,12 @@ import ./survey
 
 // Finds routes through a station that's drawn in cross section.
 data Options {
-  step_free: Bool,    // use no stairs or escalators
-  avoid: List<Kind>,  // use nothing of this kind
-  width: Width?,      // use nothing narrower than this, as in 75cm
-  steepest: Slope?,   // use no ramp steeper than this, as in 1:12
+  step_free: Bool,          // use no stairs or escalators
+  avoid: List<Kind>,        // use nothing of this kind
+  width: Width?,            // use nothing narrower than this, as in 75cm
+  steepest: Slope?,         // use no ramp steeper than this, as in 1:12
+  closed: List<Text>,       // equipment that's closed, as in A,E1
+  outages: List<cli.File>,  // a file that lists closed equipment
   command: Command,
 }
 
@@ -32,6 +35,7 @@ Options is cli.Cli {
   avoid as "--avoid KIND",
   width as "--width WIDTH",
   steepest as "--steepest SLOPE",
+  closed as "--closed TAGS",
   command as "COMMAND"
 }
 
@@ -60,7 +64,23 @@ fn named_place(station: Station, name: Str) -> Place {
   }
 }
 
-fn load_conditions(options: Options) -> Conditions {
+fn load_outages(station: Station, options: Options) -> Outages {
+  var closed = Outages()
+  for file in options.outages {
+    source = read_text(file)
+    outages.close_listed(edit closed, station, source) catch mistake {
+      fail refusal_for(file, mistake)
+    }
+  }
+
+  for names in options.closed {
+    outages.close(edit closed, station, names) catch e { fail Refusal { message: "--closed: {e}" } }
+  }
+
+  closed
+}
+
+fn load_conditions(station: Station, options: Options) -> Conditions {
   needs = Needs {
     step_free: options.step_free,
     avoids: options.avoid,
@@ -68,7 +88,7 @@ fn load_conditions(options: Options) -> Conditions {
     steepest: options.steepest,
   }
 
-  Conditions { needs }
+  Conditions { needs, outages: load_outages(station, options) }
 }
 
 fn run(options: Options) -> Report {
@@ -77,7 +97,7 @@ fn run(options: Options) -> Report {
       station = load_station(file)
       from = named_place(station, ends.from)
       to = named_place(station, ends.to)
-      reports.route_report(station, load_conditions(options), from, to)
+      reports.route_report(station, load_conditions(station, options), from, to)
     }
     :areas(file) => Report { text: survey.describe(load_station(file)), has_access: true }
   }

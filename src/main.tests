@@ -68,6 +68,7 @@ test "route writes directions, whatever the case of the names" with scenarios {
   expected = """
     Harbour Road: from Dock Lane to Ticket hall
     Needs: none given
+    Closed: nothing
 
     1. Start at Dock Lane (Quay).
     2. Go south to ramp R1. Follow it down to Concourse.
@@ -123,5 +124,32 @@ test "a route suits the passenger's width and the slope that they can manage" wi
     expect run_command("{across} --width 91cm").exit_code == 1
     expect run_command("{across} --steepest 1:12").exit_code == 1
     expect run_command("{across} --steepest 5").exit_code == 2
+  })
+}
+
+test "a route goes around everything that's closed" with scenarios {
+  with_tool(() => {
+    down = "route harbour --from 'High Street' --to 'Ticket hall'"
+    write_file("today", "elevator A: door fault\n")
+    write_file("later", "S1\n")
+    expect equipment_used("{down} --outages today") == "stairs S1"
+    expect equipment_used("{down} --outages today --outages later") == "escalator E2"
+    expect equipment_used("{down} --closed a,s1") == "escalator E2"
+
+    refusal = run_command("{down} --outages today --closed S1 --closed E2")
+    expect refusal.exit_code == 1
+    expect refusal.stdout.contains("Closed: elevator A (door fault), stairs S1, escalator E2\n")
+  })
+}
+
+test "an outage that can't be understood is refused" with scenarios {
+  with_tool(() => {
+    down = "route harbour --from 'High Street' --to 'Ticket hall'"
+    write_file("today", "A\nE9\n")
+    expect run_command("{down} --outages today")
+      == refused("today: line 2, column 1: the station has no equipment called \"E9\"")
+    expect run_command("{down} --outages x") == refused("x: no such file or folder")
+    expect run_command("{down} --closed Z")
+      == refused("--closed: the station has no equipment called \"Z\"")
   })
 }

@@ -35,23 +35,13 @@ pub fn read_station(source: Str) -> Station {
 }
 
 fn Draft.add_line(edit self, row: Size, line: Str) {
-  if line.is_blank() or line.trim().starts_with("//") { return @grid.skip_row() }
+  mistakes.check_printable(row, line)
+  if mistakes.is_blank_or_comment(line) { return @grid.skip_row() }
 
-  check_printable(row, line)
   if find_margin_end(line) is some(colon) { return @add_row(row, line[..colon], line[colon + 1..]) }
 
   @add_statement(row, line.trim())
   @grid.skip_row()
-}
-
-// A tab could be any width, and names are printed later, so neither may hide in a line.
-fn check_printable(row: Size, line: Str) {
-  for (offset, char) in unicode.char_indices(line) {
-    if char == '\t' or char.is_unsafe_to_print() {
-      at = Position { row, column: unicode.display_width(line[..offset]) }
-      fail Mistake(at, "tabs and control characters aren't allowed")
-    }
-  }
 }
 
 // A row of a drawing is a line that has a colon before a space, or at its end.

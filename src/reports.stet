@@ -8,16 +8,23 @@ import ./station { Place, Station }
 pub data Report { text: Text, has_access: Bool }
 
 pub fn route_report(station: Station, conditions: Conditions, from: Place, to: Place) -> Report {
-  heading = "{station.name}: from {from.name} to {to.name}\n{describe_conditions(conditions)}\n"
+  heading =
+    "{station.name}: from {from.name} to {to.name}\n{describe_conditions(station, conditions)}\n"
   journey = Journey { starts: [from.area], goals: [to.area] }
   route = journeys.find_route(station, conditions, journey)
     else return Report { text: heading + "There is no route.\n", has_access: false }
   Report { text: heading + directions.describe(station, route, from, to), has_access: true }
 }
 
-// An answer is often passed on, so it says who it's for.
-fn describe_conditions(conditions: Conditions) -> Text {
-  "Needs: {describe_needs(conditions.needs)}\n"
+// An answer is often passed on, so it says who it's for, and which outages it allows for.
+fn describe_conditions(station: Station, conditions: Conditions) -> Text {
+  closed = station.equipment.filter_map(piece => {
+    reason = try conditions.outages.get(piece.tag)
+    if reason.is_empty() { piece.name() } else { "{piece.name()} ({reason})" }
+  })
+
+  outages = if closed.is_empty() { "nothing" } else { closed.join(", ") }
+  "Needs: {describe_needs(conditions.needs)}\nClosed: {outages}\n"
 }
 
 fn describe_needs(needs: Needs) -> Text {

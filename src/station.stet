@@ -83,6 +83,13 @@ pub fn Station.find_place(self, name: Str) -> Place? {
   @places.first_where(place => unicode.name_key(place.name) == key)
 }
 
+// Takes a tag such as "A", or a full name such as "elevator A".
+pub fn Station.find_equipment(self, name: Str) -> read Equipment? {
+  tag = name.cut_last(' ').1 else name
+  piece = try @equipment.first_where(each => each.tag.equals_no_case_ascii(tag))
+  if name == tag or piece.name().equals_no_case_ascii(name) { piece } else { none }
+}
+
 pub fn Station.sketch_of(self, area: Size) -> read Sketch { @sketches[@areas[area].sketch] }
 
 pub fn Sketch.name_of(self, side: Side) -> Str {
