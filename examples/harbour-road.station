@@ -1,4 +1,8 @@
 station Harbour Road
+entrance High Street
+entrance Dock Lane
+platform Platform 1
+platform Platform 2
 
 sketch Main hall
 sides west east

@@ -7,8 +7,8 @@ import ./measures { Slope, Width }
 import ./mistakes { Mistake }
 import ./outages { Outages }
 import ./reader
-import ./reports { Report }
-import ./station { Kind, Place, Station }
+import ./reports { End, Report }
+import ./station { Kind, Role, Station }
 import ./survey
 
 // Finds routes through a station that's drawn in cross section.
@@ -27,9 +27,9 @@ type Command =
   | areas(station: cli.File)        // list the areas and equipment in the sketches
 
 data Ends {
-  from: Text,  // where the passenger is
-  to: Text,    // where the passenger is going
-}
+  from: Text?,  // where the passenger is, if not at any entrance
+  to: Text?,    // where the passenger is going, if not to any entrance
+} where from is not none or to is not none, "--from or --to is needed"
 
 Options is cli.Cli {
   avoid as "--avoid KIND",
@@ -57,11 +57,22 @@ fn load_station(file: cli.File) -> Station {
   reader.read_station(source) catch mistake { fail refusal_for(file, mistake) }
 }
 
-fn named_place(station: Station, name: Str) -> Place {
-  station.find_place(name) else {
-    names = station.places.map(place => place.name).join(", ")
+fn lacks(station: Station, role: Role) -> Refusal {
+  Refusal { message: "{station.name} has no {role.name} line in its file" }
+}
+
+fn any_entrance(station: Station) -> End {
+  End.any_entrance(station) else fail lacks(station, :entrance)
+}
+
+fn find_end(station: Station, given: Text?) -> End {
+  name = given else return any_entrance(station)
+  place = station.find_place(name) else {
+    names = station.places.map(each => each.name).join(", ")
     fail Refusal { message: "{station.name} has no place called {name}. It has: {names}" }
   }
+
+  End.at(place)
 }
 
 fn load_outages(station: Station, options: Options) -> Outages {
@@ -95,8 +106,8 @@ fn run(options: Options) -> Report {
   match options.command {
     :route(file, ends) => {
       station = load_station(file)
-      from = named_place(station, ends.from)
-      to = named_place(station, ends.to)
+      from = find_end(station, ends.from)
+      to = find_end(station, ends.to)
       reports.route_report(station, load_conditions(station, options), from, to)
     }
     :areas(file) => Report { text: survey.describe(load_station(file)), has_access: true }

@@ -153,3 +153,16 @@ test "an outage that can't be understood is refused" with scenarios {
       == refused("--closed: the station has no equipment called \"Z\"")
   })
 }
+
+test "an end that's left out is whichever entrance suits best" with scenarios {
+  with_tool(() => {
+    expect run_command("route harbour --to 'Platform 2' --step-free").stdout
+      .contains("1. Start at Dock Lane")
+    expect run_command("route harbour --to 'Platform 2' --steepest 1:12").stdout
+      .contains("1. Start at High Street")
+    expect run_command("route harbour --from 'Ticket hall'").stdout
+      .contains("3. Go west to High Street.")
+    expect run_command("route halt --to Yard") == refused("Halt has no entrance line in its file")
+    expect run_command("route harbour") == refused("--from or --to is needed (see --help)")
+  })
+}

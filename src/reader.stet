@@ -4,10 +4,11 @@ import unicode
 import ./grid { Grid }
 import ./measures { Slope, Width }
 import ./mistakes { Mistake, Position }
-import ./station { Equipment, Place, Sketch, Station }
+import ./station { Equipment, Place, Role, Sketch, Station }
 import ./tracing
 
-// A statement about something that may be drawn later in the file.
+// These statements are about things that may be drawn later in the file.
+data Designation { row: Size, place: Text, role: Role }
 data Measurement { row: Size, tag: Text, measure: Measure }
 type Measure = width(Width) | slope(Slope)
 
@@ -18,6 +19,7 @@ type Draft {
   grid: Grid = Grid(),
   // The floors of the latest sketch, by `unicode.name_key`.
   floors: Set<Text> = Set(),
+  designations: List<Designation> = [],
   measurements: List<Measurement> = [],
 }
 
@@ -28,7 +30,8 @@ pub fn read_station(source: Str) -> Station {
   name = draft.name else fail Mistake.in_row(0, "the file needs a line such as: station Riverside")
   if draft.grid.areas.is_empty() { fail Mistake.in_row(0, "no floor is drawn") }
 
-  places = find_places(draft.grid)
+  var places = find_places(draft.grid)
+  record_roles(edit places, draft.designations)
   var equipment = tracing.find_equipment(draft.grid)
   record_measurements(edit equipment, draft.measurements)
   Station(name, draft.sketches, draft.grid.areas, places, equipment)
@@ -92,6 +95,8 @@ fn Draft.add_statement(edit self, row: Size, line: Str) {
       sketch.left = left
       sketch.right = right
     }
+    :entrance => @designations.push(Designation { row, place: rest, role: :entrance })
+    :platform => @designations.push(Designation { row, place: rest, role: :platform })
     :width => {
       [tag, value] = rest.words().list() else fail keyword.misused(row)
       width = Width.read(value) else fail keyword.misused(row)
@@ -109,6 +114,8 @@ table Keyword | example: Str {
   station     | "Riverside"
   sketch      | "Main hall"
   sides       | "west east"
+  entrance    | "High Street"
+  platform    | "Platform 1"
   width       | "G1 90cm"
   slope       | "R1 1:12"
 }
@@ -141,6 +148,17 @@ fn find_places(grid: Grid) -> List<Place> {
   }
 
   places
+}
+
+fn record_roles(edit places: List<Place>, designations: [Designation]) {
+  var by_name = Map<Text, Size>()
+  for index, place in places { by_name[unicode.name_key(place.name)] = index }
+
+  for designation in designations {
+    index = by_name.get(unicode.name_key(designation.place))
+      else fail Mistake.in_row(designation.row, "no place ({designation.place}) is drawn")
+    places[index].roles.push_unique(designation.role)
+  }
 }
 
 fn record_measurements(edit equipment: List<Equipment>, measurements: [Measurement]) {

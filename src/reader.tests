@@ -67,3 +67,9 @@ test "a doubtful measurement is refused" {
   expect mistake_in(ramp_and_gate + "slope R 1:8\nslope R 1:20")
     == "line 7, column 1: ramp R already has a slope"
 }
+
+test "a place can be an entrance, a platform or both, but has to be drawn" {
+  station = drawn("entrance a\nentrance B\nplatform b\nplatform b\n1 : (A)(B)(C)")
+  expect station.places.map(place => place.roles) == [[:entrance], [:entrance, :platform], []]
+  expect mistake_in("1 : (A)\nplatform B") == "line 4, column 1: no place (B) is drawn"
+}

@@ -7,13 +7,35 @@ import ./station { Place, Station }
 // `has_access` is false if the text says that some place can't be reached.
 pub data Report { text: Text, has_access: Bool }
 
-pub fn route_report(station: Station, conditions: Conditions, from: Place, to: Place) -> Report {
+// One end of a journey, where any of the places will do.
+pub data End { name: Text, places: List<Place> }
+
+pub fn End.at(place: Place) -> End { End { name: place.name, places: [place] } }
+
+// This is none if the station doesn't say where its entrances are.
+pub fn End.any_entrance(station: Station) -> End? {
+  places = station.places_that_are(:entrance)
+  if places.is_empty() { none } else { End { name: "any entrance", places } }
+}
+
+fn End.place_in(self, area: Size) -> Place {
+  @places.first_where(place => place.area == area) else panic("a route joins its journey's ends")
+}
+
+fn journey_between(from: End, to: End) -> Journey {
+  Journey {
+    starts: from.places.map(place => place.area),
+    goals: to.places.map(place => place.area),
+  }
+}
+
+pub fn route_report(station: Station, conditions: Conditions, from: End, to: End) -> Report {
   heading =
     "{station.name}: from {from.name} to {to.name}\n{describe_conditions(station, conditions)}\n"
-  journey = Journey { starts: [from.area], goals: [to.area] }
-  route = journeys.find_route(station, conditions, journey)
+  route = journeys.find_route(station, conditions, journey_between(from, to))
     else return Report { text: heading + "There is no route.\n", has_access: false }
-  Report { text: heading + directions.describe(station, route, from, to), has_access: true }
+  steps = directions.describe(station, route, from.place_in(route.start), to.place_in(route.end()))
+  Report { text: heading + steps, has_access: true }
 }
 
 // An answer is often passed on, so it says who it's for, and which outages it allows for.

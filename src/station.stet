@@ -10,7 +10,9 @@ pub data Sketch { name: Text, left: Text = "left", right: Text = "right" }
 pub data Area { sketch: Size, floor: Text, at: Position, place_names: List<Text> = [] }
 
 // A named point in an area.
-pub data Place { name: Text, area: Size, column: Size }
+pub data Place { name: Text, area: Size, column: Size, roles: List<Role> = [] }
+
+pub type Role = entrance | platform
 
 pub table Kind | plural: Str {
   elevator     | "elevators"
@@ -81,6 +83,10 @@ fn index_by_area(equipment: [Equipment], area_count: Size) -> List<List<Size>> {
 pub fn Station.find_place(self, name: Str) -> Place? {
   key = unicode.name_key(name)
   @places.first_where(place => unicode.name_key(place.name) == key)
+}
+
+pub fn Station.places_that_are(self, role: Role) -> List<Place> {
+  @places.filter(place => place.roles.has(role))
 }
 
 // Takes a tag such as "A", or a full name such as "elevator A".
