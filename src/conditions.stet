@@ -21,6 +21,7 @@ pub type Barrier =
   | too_steep(Slope)
   | unknown_slope
   | closed(reason: Text)
+  | wrong_way  // This depends on where the passenger is, so `barriers` never gives it.
 
 table has_steps(kind: Kind) -> Bool {
   :stairs or :escalator                   => true

@@ -15,6 +15,11 @@ pub fn find_route(station: Station, conditions: Conditions, journey: Journey) ->
   )
 }
 
+// A flag for each area, which is set if the passenger can get there from the journey's starts.
+pub fn reachable_areas(station: Station, conditions: Conditions, journey: Journey) -> List<Bool> {
+  search.reachable_areas(station, usable_equipment(station, conditions), journey.starts)
+}
+
 fn usable_equipment(station: Station, conditions: Conditions) -> List<Bool> {
   station.equipment.map(piece => conditions.allows(piece))
 }

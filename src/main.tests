@@ -166,3 +166,23 @@ test "an end that's left out is whichever entrance suits best" with scenarios {
     expect run_command("route harbour") == refused("--from or --to is needed (see --help)")
   })
 }
+
+test "with no route, the answer says where access ends and what blocks it" with scenarios {
+  expected = """
+    Harbour Road: from High Street to Platform 1
+    Needs: step-free, a clear width of 85cm
+    Closed: nothing
+
+    There is no route.
+    Access ends at Paid area (Concourse):
+    - elevator B to Platform 1 (Tracks): only 80cm wide
+    - stairs S2 to Lost property (Mezzanine): not step-free
+    - escalator E3 to Platform 1 (Tracks): not step-free, only goes the other way
+
+    """
+  with_tool(() => {
+    expect run_command(
+      "route harbour --from 'High Street' --to 'Platform 1' --step-free --width 85cm"
+    ) == CommandResult { exit_code: 1, stdout: expected }
+  })
+}

@@ -1,6 +1,7 @@
 // Writes the answers that the commands print.
 import ./conditions { Conditions, Needs }
 import ./directions
+import ./explanations
 import ./journeys { Journey }
 import ./station { Place, Station }
 
@@ -32,8 +33,12 @@ fn journey_between(from: End, to: End) -> Journey {
 pub fn route_report(station: Station, conditions: Conditions, from: End, to: End) -> Report {
   heading =
     "{station.name}: from {from.name} to {to.name}\n{describe_conditions(station, conditions)}\n"
-  route = journeys.find_route(station, conditions, journey_between(from, to))
-    else return Report { text: heading + "There is no route.\n", has_access: false }
+  journey = journey_between(from, to)
+  route = journeys.find_route(station, conditions, journey) else {
+    explanation = explanations.explain(station, conditions, journey).join("\n")
+    return Report { text: "{heading}There is no route.\n{explanation}\n", has_access: false }
+  }
+
   steps = directions.describe(station, route, from.place_in(route.start), to.place_in(route.end()))
   Report { text: heading + steps, has_access: true }
 }
