@@ -24,6 +24,7 @@ data Options {
 
 type Command =
   | route(station: cli.File, Ends)  // write directions
+  | platforms(station: cli.File)    // name the elevators whose failure would cut off a platform
   | areas(station: cli.File)        // list the areas and equipment in the sketches
 
 data Ends {
@@ -109,6 +110,17 @@ fn run(options: Options) -> Report {
       from = find_end(station, ends.from)
       to = find_end(station, ends.to)
       reports.route_report(station, load_conditions(station, options), from, to)
+    }
+    :platforms(file) => {
+      station = load_station(file)
+      platforms = station.places_that_are(:platform)
+      if platforms.is_empty() { fail lacks(station, :platform) }
+      reports.platforms_report(
+        station,
+        load_conditions(station, options),
+        any_entrance(station),
+        platforms,
+      )
     }
     :areas(file) => Report { text: survey.describe(load_station(file)), has_access: true }
   }

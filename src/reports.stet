@@ -40,7 +40,46 @@ pub fn route_report(station: Station, conditions: Conditions, from: End, to: End
   }
 
   steps = directions.describe(station, route, from.place_in(route.start), to.place_in(route.end()))
-  Report { text: heading + steps, has_access: true }
+  risk = describe_risk(station, journeys.vital_elevators(station, conditions, journey, route))
+  Report { text: "{heading}{steps}\nThis journey {risk}.\n", has_access: true }
+}
+
+fn describe_risk(station: Station, vital: [Size]) -> Text {
+  if vital.is_empty() { return "doesn't depend on any one elevator" }
+
+  names = vital.map(index => station.equipment[index].name())
+  "is cut off if {names.join(" or ")} fails"
+}
+
+// Judges the way in to each platform and the way out separately, since equipment can be one-way.
+pub fn platforms_report(
+  station: Station,
+  conditions: Conditions,
+  outside: End,
+  platforms: [Place],
+) -> Report {
+  var text = "{station.name}: access to the platforms\n{describe_conditions(station, conditions)}"
+  var has_access = true
+  for platform in platforms {
+    inside = End.at(platform)
+    way_in = way_report(station, conditions, "The way in", journey_between(outside, inside))
+    way_out = way_report(station, conditions, "The way out", journey_between(inside, outside))
+    text.add("\n{platform.name}\n{way_in.text}{way_out.text}")
+    has_access = has_access and way_in.has_access and way_out.has_access
+  }
+
+  Report { text, has_access }
+}
+
+fn way_report(station: Station, conditions: Conditions, way: Str, journey: Journey) -> Report {
+  route = journeys.find_route(station, conditions, journey) else {
+    var text = "  {way} has no route.\n"
+    for line in explanations.explain(station, conditions, journey) { text.add("    {line}\n") }
+    return Report { text, has_access: false }
+  }
+
+  risk = describe_risk(station, journeys.vital_elevators(station, conditions, journey, route))
+  Report { text: "  {way} {risk}.\n", has_access: true }
 }
 
 // An answer is often passed on, so it says who it's for, and which outages it allows for.
