@@ -73,3 +73,25 @@ test "a place can be an entrance, a platform or both, but has to be drawn" {
   expect station.places.map(place => place.roles) == [[:entrance], [:entrance, :platform], []]
   expect mistake_in("1 : (A)\nplatform B") == "line 4, column 1: no place (B) is drawn"
 }
+
+const harbour: Str = embed "../examples/harbour-road.station"
+
+test "a damaged file is read or refused, and never crashes" (changes: List<(u16, u8)>) {
+  symbols = " =<>|+#^v/\\()[]\{}:A1\né".char_list()
+  var chars = harbour.char_list()
+  for (position, symbol) in changes.first_items(3) {
+    chars[Int(position) % chars.size] = symbols[Int(symbol) % symbols.size]
+  }
+
+  _ = mistake_in_file(chars.map(char => "{char}").join(""))
+}
+
+test "no one mark in a drawing crashes the reader, wherever it's put" {
+  drawing = "1 : (a)<+======[G]=\{P} \{P}\n  :     |A  #S\n2 : ====|>====\n"
+  expect mistake_in(drawing) == "no mistake"
+  for at in 0..drawing.size {
+    for symbol in " =<>|+#^v/()[]\{}:A\né".chars {
+      _ = mistake_in("{drawing[..at]}{symbol}{drawing[at + 1..]}")
+    }
+  }
+}
