@@ -57,6 +57,14 @@ pub type Station {
   // For each area, the equipment that stops there.
   pub readonly nearby: List<List<Size>>,
 }
+  claim @nearby.size == @areas.size
+  claim every index, piece in @equipment { is_indexed(@nearby, index, piece.stops) }
+
+pub spec fn is_indexed(nearby: [List<Size>], index: Int, stops: [Stop]) -> Bool {
+  every stop in stops {
+    stop.area < nearby.size and any listed in nearby[stop.area] { listed == index }
+  }
+}
 
 pub fn Station.new(
   name: Str,
@@ -70,9 +78,19 @@ pub fn Station.new(
 }
 
 fn index_by_area(equipment: [Equipment], area_count: Size) -> List<List<Size>> {
+  claim result.size == area_count
+  claim every index, piece in equipment { is_indexed(result, index, piece.stops) }
+
   var nearby = List.filled(area_count, List<Size>())
   for index, piece in equipment {
-    for stop in piece.stops {
+    invariant nearby.size == area_count
+    invariant every done in 0..index { is_indexed(nearby, done, equipment[done].stops) }
+
+    for at, stop in piece.stops {
+      invariant nearby.size == area_count
+      invariant every done in 0..index { is_indexed(nearby, done, equipment[done].stops) }
+      invariant is_indexed(nearby, index, piece.stops[..at])
+
       if nearby[stop.area].last() != index { nearby[stop.area].push(index) }
     }
   }
