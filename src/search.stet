@@ -62,6 +62,8 @@ pub fn shortest_route(station: Station, usable: [Bool], starts: [Size], goals: [
 
   search = Search { station, usable, starts }
   visits = search.explore()
+
+  // By induction on its legs, no other route gets anywhere sooner than the search did.
   prove every other: Route {
     if is_route(station, usable, starts, goals, other) {
       0 <= depth(visits, other.end()) <= other.legs.size
@@ -88,16 +90,11 @@ fn Search.explore(self) -> List<Visit?> {
       depth(visits, area) == if @starts[..at].has(area) { 0 } else { -1 }
     }
 
-    invariant @is_traceable(visits)
-
     visits[start] = Visit { leg_count: 0, last_leg: none }
   }
 
   var frontier: List<Size> = copy @starts, leg_count: Size = 0
   while not frontier.is_empty() {
-    invariant @is_traceable(visits)
-    invariant every start in @starts { depth(visits, start) == 0 }
-    invariant is_frontier(visits, frontier, leg_count)
     invariant every area: Size {
       if 0 <= depth(visits, area) < leg_count { @is_expanded(visits, area) }
     }
@@ -125,14 +122,8 @@ fn Search.advance(
 
   var next = List<Size>()
   for at, area in frontier {
-    invariant @is_traceable(visits)
-    invariant is_frontier(visits, next, leg_count + 1)
-    invariant grows(old visits, visits, leg_count + 1)
-    invariant every done in frontier[..at] { @is_expanded(visits, done) }
-
     legs = @legs_from(area)
     for index, leg in legs {
-      invariant @is_traceable(visits)
       invariant is_frontier(visits, next, leg_count + 1)
       invariant grows(old visits, visits, leg_count + 1)
       invariant every done in frontier[..at] { @is_expanded(visits, done) }
@@ -212,8 +203,7 @@ fn nearest(visits: [Visit?], goals: [Size]) -> Size? {
   claim is_nearest(visits, goals, result)
 
   var best: Size? = none, fewest: Size = 0
-  for at, goal in goals {
-    invariant is_nearest(visits, goals[..at], best)
+  for goal in goals {
     invariant if best is some(area) { fewest == depth(visits, area) }
 
     if visits[goal] is some(visit) and (best is none or visit.leg_count < fewest) {

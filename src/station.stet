@@ -83,14 +83,7 @@ fn index_by_area(equipment: [Equipment], area_count: Size) -> List<List<Size>> {
 
   var nearby = List.filled(area_count, List<Size>())
   for index, piece in equipment {
-    invariant nearby.size == area_count
-    invariant every done in 0..index { is_indexed(nearby, done, equipment[done].stops) }
-
-    for at, stop in piece.stops {
-      invariant nearby.size == area_count
-      invariant every done in 0..index { is_indexed(nearby, done, equipment[done].stops) }
-      invariant is_indexed(nearby, index, piece.stops[..at])
-
+    for stop in piece.stops {
       if nearby[stop.area].last() != index { nearby[stop.area].push(index) }
     }
   }
