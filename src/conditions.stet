@@ -58,4 +58,29 @@ fn Needs.slope_barrier(self, piece: Equipment) -> Barrier? {
   if slope.run < steepest.run { :too_steep(slope) } else { none }
 }
 
-pub fn Conditions.allows(self, piece: Equipment) -> Bool { @barriers(piece).is_empty() }
+pub fn Conditions.allows(self, piece: Equipment) -> Bool {
+  claim result == @is_suitable(piece)
+
+  @barriers(piece).is_empty()
+}
+
+// What a passenger can use, in README.md's words. This shares nothing with the code above.
+pub spec fn Conditions.is_suitable(self, piece: Equipment) -> Bool {
+  is_wide_enough = match (@needs.width, piece.width) {
+    (none, _) => true
+    (some(needed), some(width)) => width.cm >= needed.cm
+    (some(_), none) => piece.kind != :gate and piece.kind != :elevator
+  }
+
+  is_gentle_enough = match (@needs.steepest, piece.slope) {
+    (none, _) => true
+    (some(steepest), some(slope)) => piece.kind != :ramp or slope.run >= steepest.run
+    (some(_), none) => piece.kind != :ramp
+  }
+
+  not @outages.has(piece.tag)
+    and not (@needs.step_free and piece.kind is :stairs | :escalator)
+    and not @needs.avoids.has(piece.kind)
+    and is_wide_enough
+    and is_gentle_enough
+}

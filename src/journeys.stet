@@ -1,18 +1,78 @@
 // Answers questions about getting from some areas to others, under a passenger's conditions.
 import ./conditions { Conditions }
-import ./search { Route }
+import ./search { Leg, Route }
 import ./station { Station }
 
 // Any one of the starts will do, and any one of the goals.
 pub data Journey { starts: List<Size>, goals: List<Size> }
 
+// The route makes the journey, and the passenger can use everything on it.
+pub spec fn will_do(
+  station: Station,
+  conditions: Conditions,
+  journey: Journey,
+  route: Route,
+) -> Bool {
+  search.leads(station, journey.starts, journey.goals, route)
+    and every leg in route.legs { conditions.is_suitable(station.equipment[leg.equipment]) }
+}
+
 pub fn find_route(station: Station, conditions: Conditions, journey: Journey) -> Route? {
+  claim if result is some(route) { will_do(station, conditions, journey, route) }
+
+  // If any route will do, one is found, and none is shorter.
+  claim every other: Route {
+    if will_do(station, conditions, journey, other) {
+      result is some(route) and route.legs.size <= other.legs.size
+    }
+  }
+
+  // Nobody is sent to closed equipment.
+  claim if result is some(route) {
+    every leg in route.legs {
+      not conditions.outages.has(station.equipment[leg.equipment].tag)
+    }
+  }
+
+  // Someone who can't manage steps is only sent by ways that are level, sloped or lifted.
+  claim if result is some(route) and conditions.needs.step_free {
+    every leg in route.legs {
+      station.equipment[leg.equipment].kind is :elevator | :ramp | :gate | :passage
+    }
+  }
+
   search.shortest_route(
     station,
     usable_equipment(station, conditions),
     journey.starts,
     journey.goals,
   )
+}
+
+pub spec fn takes(legs: [Leg], equipment: Size) -> Bool {
+  any leg in legs { leg.equipment == equipment }
+}
+
+pub spec fn every_route_takes(
+  station: Station,
+  conditions: Conditions,
+  journey: Journey,
+  equipment: Size,
+) -> Bool {
+  every route: Route {
+    if will_do(station, conditions, journey, route) { takes(route.legs, equipment) }
+  }
+}
+
+pub spec fn is_vital_elevator(
+  station: Station,
+  conditions: Conditions,
+  journey: Journey,
+  index: Size,
+) -> Bool {
+  index < station.equipment.size
+    and station.equipment[index].kind == :elevator
+    and every_route_takes(station, conditions, journey, index)
 }
 
 // The elevators whose failure alone would leave the journey with no route, in the order they're
@@ -23,11 +83,21 @@ pub fn vital_elevators(
   journey: Journey,
   route: Route,
 ) -> List<Size> {
-  usable = usable_equipment(station, conditions)
+  proved require will_do(station, conditions, journey, route)
+  claim every index: Size {
+    result.has(index) == is_vital_elevator(station, conditions, journey, index)
+  }
+
   var vital = List<Size>()
-  for leg in route.legs {
+  for at, leg in route.legs {
+    invariant every index: Size {
+      vital.has(index)
+        == (takes(route.legs[..at], index)
+          and is_vital_elevator(station, conditions, journey, index))
+    }
+
     if station.equipment[leg.equipment].kind == :elevator
-        and is_vital(station, usable, journey, leg.equipment) {
+        and is_cut_off_without(station, conditions, journey, leg.equipment) {
       vital.push_unique(leg.equipment)
     }
   }
@@ -35,10 +105,17 @@ pub fn vital_elevators(
   vital
 }
 
-fn is_vital(station: Station, usable: [Bool], journey: Journey, equipment: Size) -> Bool {
-  var without = copy usable
-  without[equipment] = false
-  search.shortest_route(station, without, journey.starts, journey.goals) is none
+fn is_cut_off_without(
+  station: Station,
+  conditions: Conditions,
+  journey: Journey,
+  equipment: Size,
+) -> Bool {
+  claim result == every_route_takes(station, conditions, journey, equipment)
+
+  var usable = usable_equipment(station, conditions)
+  usable[equipment] = false
+  search.shortest_route(station, usable, journey.starts, journey.goals) is none
 }
 
 // A flag for each area, which is set if the passenger can get there from the journey's starts.
@@ -47,5 +124,8 @@ pub fn reachable_areas(station: Station, conditions: Conditions, journey: Journe
 }
 
 fn usable_equipment(station: Station, conditions: Conditions) -> List<Bool> {
+  claim result.size == station.equipment.size
+  claim every index, piece in station.equipment { result[index] == conditions.is_suitable(piece) }
+
   station.equipment.map(piece => conditions.allows(piece))
 }
