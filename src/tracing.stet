@@ -8,12 +8,46 @@ import ./station { Equipment, Kind, Side, Stop, one_way }
 // Each tag, by the position of the mark that it's written beside.
 type Tags = Map<Position, Text>
 
+// The stop is in the area of a door mark, which is on the stop's side of a shaft in this column.
+spec fn is_at_door(grid: Grid, shaft_column: Int, stop: Stop) -> Bool {
+  cell = grid.cell(stop.at.row, stop.at.column)
+  cell.area == stop.area and match stop.door {
+    some(:left) => cell.mark == :left_door and stop.at.column == shaft_column - 1
+    some(:right) => cell.mark == :right_door and stop.at.column == shaft_column + 1
+    none => false
+  }
+}
+
+spec fn stops_only_at_doors(grid: Grid, elevator: Equipment) -> Bool {
+  opaque
+  every stop in elevator.stops {
+    is_at_door(grid, elevator.at.column, stop)
+      and elevator.at.row <= stop.at.row
+      and every row in elevator.at.row..=stop.at.row {
+        grid.mark(row, elevator.at.column) is :shaft | :crossing
+      }
+  }
+}
+
+spec fn elevators_keep_to_doors(grid: Grid, equipment: [Equipment]) -> Bool {
+  every piece in equipment {
+    if piece.kind == :elevator { stops_only_at_doors(grid, piece) }
+  }
+}
+
 // Returns the equipment in reading order.
 pub fn find_equipment(grid: Grid) -> List<Equipment> {
+  // An elevator never serves a floor that its shaft merely passes through.
+  claim if succeeds { elevators_keep_to_doors(grid, result) }
+
   tags = find_tags(grid)
   var found = List<Equipment>()
   for row in 0..grid.rows.size {
+    invariant elevators_keep_to_doors(grid, found)
+
     for column, cell in grid.rows[row].cells {
+      invariant elevators_keep_to_doors(grid, found)
+
       at = Position { row, column }
       check_door_has_shaft(grid, at, cell.mark)
       if is_shaft(grid, row, column) and not is_shaft(grid, row - 1, column) {
@@ -25,6 +59,8 @@ pub fn find_equipment(grid: Grid) -> List<Equipment> {
   }
 
   for label in grid.labels {
+    invariant elevators_keep_to_doors(grid, found)
+
     if label.kind == :gates { found.append(read_gates(grid, label)) }
   }
 
@@ -90,8 +126,16 @@ fn check_door_has_shaft(grid: Grid, at: Position, mark: Mark) {
 }
 
 fn trace_elevator(grid: Grid, tags: Tags, top: Position) -> Equipment {
+  claim if succeeds { stops_only_at_doors(grid, result) }
+
   var shaft = List<Position>(), stops = List<Stop>(), passes = List<Text>(), at = top
   while is_shaft(grid, at.row, at.column) {
+    invariant at.column == top.column and at.row >= top.row
+    invariant every row in top.row..at.row { grid.mark(row, top.column) is :shaft | :crossing }
+    invariant every stop in stops {
+      is_at_door(grid, top.column, stop) and top.row <= stop.at.row < at.row
+    }
+
     shaft.push(at)
     doors = doors_beside(grid, at)
     if doors.is_empty() and grid.rows[at.row].floor is some(floor) { passes.push(floor) }
@@ -109,6 +153,10 @@ fn trace_elevator(grid: Grid, tags: Tags, top: Position) -> Equipment {
 
 // The stops that an elevator makes at one mark of its shaft.
 fn doors_beside(grid: Grid, shaft: Position) -> List<Stop> {
+  claim every stop in result {
+    is_at_door(grid, shaft.column, stop) and stop.at.row == shaft.row
+  }
+
   var stops = List<Stop>()
   if grid.mark(shaft.row, shaft.column - 1) == :left_door {
     stops.push(door_at(grid, Position { ..shaft, column: shaft.column - 1 }, :left))
@@ -172,6 +220,8 @@ fn next_mark(grid: Grid, at: Position, toward: Toward) -> Position? {
 }
 
 fn trace_flight(grid: Grid, tags: Tags, top: Position, mark: Mark) -> Equipment {
+  claim if succeeds { result.kind != :elevator }
+
   var line: List<Position> = [top], bottom = top
   while next_mark(grid, bottom, :down) is some(next) {
     line.push(next)
@@ -225,6 +275,10 @@ fn checked_tag(text: Str, at: Position) -> Text {
 
 // A gate line is several gates side by side, such as [G1> <G2 G3].
 fn read_gates(grid: Grid, label: Label) -> List<Equipment> {
+  claim if succeeds {
+    every piece in result { piece.kind == :gate }
+  }
+
   left = beside_gates(grid, label, label.at.column - 1)
   right = beside_gates(grid, label, label.at.column + label.width)
   label.text.words().map(word => {
@@ -247,6 +301,10 @@ fn beside_gates(grid: Grid, label: Label, column: Int) -> Stop {
 }
 
 fn find_passages(grid: Grid) -> List<Equipment> {
+  claim if succeeds {
+    every piece in result { piece.kind == :passage }
+  }
+
   var ends_by_tag = Map<Text, List<Stop>>()
   for label in grid.labels {
     if label.kind != :passage { continue }
