@@ -63,12 +63,13 @@ pub fn shortest_route(station: Station, usable: [Bool], starts: [Size], goals: [
   search = Search { station, usable, starts }
   visits = search.explore()
 
-  // By induction on its legs, no other route gets anywhere sooner than the search did.
+  // No other route gets anywhere sooner than the search did.
   prove every other: Route {
     if is_route(station, usable, starts, goals, other) {
       0 <= depth(visits, other.end()) <= other.legs.size
     }
   } by {
+    // This is an induction on the other route's legs.
     no_route_is_missed(search, goals, visits, other, other.legs.size)
   }
 
@@ -85,13 +86,7 @@ fn Search.explore(self) -> List<Visit?> {
   claim @is_complete(result)
 
   var visits = List<Visit?>.filled(@station.areas.size, none)
-  for at, start in @starts {
-    invariant every area: Size {
-      depth(visits, area) == if @starts[..at].has(area) { 0 } else { -1 }
-    }
-
-    visits[start] = Visit { leg_count: 0, last_leg: none }
-  }
+  for start in @starts { visits[start] = Visit { leg_count: 0, last_leg: none } }
 
   var frontier: List<Size> = copy @starts, leg_count: Size = 0
   while not frontier.is_empty() {

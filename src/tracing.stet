@@ -46,8 +46,6 @@ pub fn find_equipment(grid: Grid) -> List<Equipment> {
     invariant elevators_keep_to_doors(grid, found)
 
     for column, cell in grid.rows[row].cells {
-      invariant elevators_keep_to_doors(grid, found)
-
       at = Position { row, column }
       check_door_has_shaft(grid, at, cell.mark)
       if is_shaft(grid, row, column) and not is_shaft(grid, row - 1, column) {
@@ -59,8 +57,6 @@ pub fn find_equipment(grid: Grid) -> List<Equipment> {
   }
 
   for label in grid.labels {
-    invariant elevators_keep_to_doors(grid, found)
-
     if label.kind == :gates { found.append(read_gates(grid, label)) }
   }
 
@@ -130,11 +126,7 @@ fn trace_elevator(grid: Grid, tags: Tags, top: Position) -> Equipment {
 
   var shaft = List<Position>(), stops = List<Stop>(), passes = List<Text>(), at = top
   while is_shaft(grid, at.row, at.column) {
-    invariant at.column == top.column and at.row >= top.row
     invariant every row in top.row..at.row { grid.mark(row, top.column) is :shaft | :crossing }
-    invariant every stop in stops {
-      is_at_door(grid, top.column, stop) and top.row <= stop.at.row < at.row
-    }
 
     shaft.push(at)
     doors = doors_beside(grid, at)
