@@ -1,0 +1,42 @@
+#!/bin/sh
+# Runs each command on stations that are far larger than any real one.
+set -eu
+
+expect_count() {
+  count=$(grep -cF -- "$2" out || true)
+  [ "$count" = "$1" ] || { echo "expected $1 lines with '$2', but got $count"; exit 1; }
+}
+
+# A row of 500 sketches. Each has a platform, with an elevator and stairs down to it.
+awk 'BEGIN {
+  print "station Row\nentrance Hall 1"
+  for (n = 1; n <= 500; n++) {
+    print "sketch Part " n "\nplatform Platform " n
+    printf "Hall   : =====<+=[G%d]=", n
+    if (n > 1) printf "{P%d}", n - 1
+    printf "(Hall %d)", n
+    if (n < 500) printf "{P%d}", n
+    printf "\n       : #S%-4d|L%d\n", n, n
+    print "Tracks : =====<+(Platform " n ")"
+  }
+}' > row
+"$PROGRAM" areas row > out
+expect_count 500 'elevator L'
+"$PROGRAM" route row --to 'Platform 500' --step-free > out
+expect_count 499 'to passage P'
+expect_count 1 'cut off if elevator L500 fails'
+"$PROGRAM" platforms row --step-free > out
+expect_count 1000 'is cut off if elevator L'
+
+code=0
+"$PROGRAM" platforms row --closed P250 > out || code=$?
+test "$code" = 1
+expect_count 500 'has no route'
+
+# A tower of 2,000 floors, with a door on each.
+awk 'BEGIN {
+  print "station Tower\nsketch Main"
+  for (n = 1; n <= 2000; n++) printf "%4d : (Floor %4d)<|A\n", n, n
+}' > tower
+"$PROGRAM" route tower --from 'Floor    1' --to 'Floor 2000' > out
+expect_count 1 'ride down to 2000'
