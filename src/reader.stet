@@ -19,6 +19,8 @@ type Draft {
   grid: Grid = Grid(),
   // The floors of the latest sketch, by `unicode.name_key`.
   floors: Set<Text> = Set(),
+  // True from a sketch's first line until its sides or its drawing.
+  can_name_sides: Bool = false,
   designations: List<Designation> = [],
   measurements: List<Measurement> = [],
 }
@@ -67,6 +69,7 @@ fn Draft.add_row(edit self, row: Size, margin: Str, drawing: Str) {
     @floors.add(key)
   }
 
+  @can_name_sides = false
   @grid.add_row(@sketches.size - 1, margin, drawing)
 }
 
@@ -84,13 +87,15 @@ fn Draft.add_statement(edit self, row: Size, line: Str) {
     :sketch => {
       @sketches.push(Sketch { name: rest })
       @floors.clear()
+      @can_name_sides = true
     }
     :sides => {
       [left, right] = rest.words().list() else fail keyword.misused(row)
-      if @sketches.is_empty() {
-        fail Mistake.in_row(row, "sides has to come after its sketch line")
+      if not @can_name_sides {
+        fail Mistake.in_row(row, "sides has to come once, between a sketch line and its drawing")
       }
 
+      @can_name_sides = false
       edit sketch = @sketches[@sketches.size - 1]
       sketch.left = left
       sketch.right = right

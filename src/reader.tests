@@ -44,7 +44,7 @@ test "a mistake in a statement is refused" {
   expect mistake_in("sketch") == "line 3, column 1: expected a line such as: sketch Main hall"
   expect mistake_in("sides west") == "line 3, column 1: expected a line such as: sides west east"
   expect mistake_in_file("sides west east")
-    == "line 1, column 1: sides has to come after its sketch line"
+    == "line 1, column 1: sides has to come once, between a sketch line and its drawing"
   expect mistake_in("Up ===").starts_with("line 3, column 1: a line either begins with one of")
 }
 
@@ -94,4 +94,9 @@ test "no one mark in a drawing crashes the reader, wherever it's put" {
       _ = mistake_in("{drawing[..at]}{symbol}{drawing[at + 1..]}")
     }
   }
+}
+
+test "sides that were meant for another sketch can't turn this one around" {
+  expect mistake_in("{each("sides west east", "1 : =")}\nsides east west")
+    == "line 4, column 1: sides has to come once, between a sketch line and its drawing"
 }
