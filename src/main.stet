@@ -12,32 +12,32 @@ import ./station { Kind, Role, Station }
 import ./survey
 
 // Finds routes through a station that's drawn in cross section.
-data Options {
+type Command =
+  | route(station: cli.File, Ends, Situation)  // write directions
+  | platforms(station: cli.File, Situation)    // name the elevators that platforms depend on
+  | areas(station: cli.File)                   // list the areas and equipment in the sketches
+
+data Situation {
   step_free: Bool,          // use no stairs or escalators
   avoid: List<Kind>,        // use nothing of this kind
   width: Width?,            // use nothing narrower than this, as in 75cm
   steepest: Slope?,         // use no ramp steeper than this, as in 1:12
   closed: List<Text>,       // equipment that's closed, as in A,E1
   outages: List<cli.File>,  // a file that lists closed equipment
-  command: Command,
 }
 
-type Command =
-  | route(station: cli.File, Ends)  // write directions
-  | platforms(station: cli.File)    // name the elevators whose failure would cut off a platform
-  | areas(station: cli.File)        // list the areas and equipment in the sketches
-
 data Ends {
-  from: Text?,  // where the passenger is, if not at any entrance
-  to: Text?,    // where the passenger is going, if not to any entrance
+  from: Text?,  // where the passenger is (default: the best entrance)
+  to: Text?,    // where they're going (default: the best entrance)
 } where from is not none or to is not none, "--from or --to is needed"
 
-Options is cli.Cli {
+Command is cli.Cli
+
+Situation is cli.Cli {
   avoid as "--avoid KIND",
   width as "--width WIDTH",
   steepest as "--steepest SLOPE",
-  closed as "--closed TAGS",
-  command as "COMMAND"
+  closed as "--closed TAGS"
 }
 
 Ends is cli.Cli { from as "--from PLACE", to as "--to PLACE" }
@@ -76,48 +76,48 @@ fn find_end(station: Station, given: Text?) -> End {
   End.at(place)
 }
 
-fn load_outages(station: Station, options: Options) -> Outages {
+fn load_outages(station: Station, situation: Situation) -> Outages {
   var closed = Outages()
-  for file in options.outages {
+  for file in situation.outages {
     source = read_text(file)
     outages.close_listed(edit closed, station, source) catch mistake {
       fail refusal_for(file, mistake)
     }
   }
 
-  for names in options.closed {
+  for names in situation.closed {
     outages.close(edit closed, station, names) catch e { fail Refusal { message: "--closed: {e}" } }
   }
 
   closed
 }
 
-fn load_conditions(station: Station, options: Options) -> Conditions {
+fn load_conditions(station: Station, situation: Situation) -> Conditions {
   needs = Needs {
-    step_free: options.step_free,
-    avoids: options.avoid,
-    width: options.width,
-    steepest: options.steepest,
+    step_free: situation.step_free,
+    avoids: situation.avoid,
+    width: situation.width,
+    steepest: situation.steepest,
   }
 
-  Conditions { needs, outages: load_outages(station, options) }
+  Conditions { needs, outages: load_outages(station, situation) }
 }
 
-fn run(options: Options) -> Report {
-  match options.command {
-    :route(file, ends) => {
+fn run(command: Command) -> Report {
+  match command {
+    :route(file, ends, situation) => {
       station = load_station(file)
       from = find_end(station, ends.from)
       to = find_end(station, ends.to)
-      reports.route_report(station, load_conditions(station, options), from, to)
+      reports.route_report(station, load_conditions(station, situation), from, to)
     }
-    :platforms(file) => {
+    :platforms(file, situation) => {
       station = load_station(file)
       platforms = station.places_that_are(:platform)
       if platforms.is_empty() { fail lacks(station, :platform) }
       reports.platforms_report(
         station,
-        load_conditions(station, options),
+        load_conditions(station, situation),
         any_entrance(station),
         platforms,
       )
@@ -127,8 +127,8 @@ fn run(options: Options) -> Report {
 }
 
 fn main() -> u8 {
-  options = cli.read<Options>("stepfree") catch e { return cli.report(e) }
-  report = run(options) catch refusal {
+  command = cli.read<Command>("stepfree") catch e { return cli.report(e) }
+  report = run(command) catch refusal {
     return io.report(2, "stepfree: {system.unquoted_line(refusal.message)}")
   }
 

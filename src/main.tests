@@ -233,3 +233,10 @@ test "platforms needs to be told the platforms and the entrances" with scenarios
     expect run_command("platforms yard") == refused("Halt has no entrance line in its file")
   })
 }
+
+test "areas refuses needs and outages, since it would ignore them" with scenarios {
+  with_tool(() => {
+    expect run_command("areas harbour --closed A").exit_code == 2
+    expect run_command("areas harbour --step-free").exit_code == 2
+  })
+}
