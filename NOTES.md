@@ -23,3 +23,18 @@ that the owner may want to change.
    what blocks it.
 6. An elevator is named as a risk exactly when its failure would leave no route.
 7. A sketch or an outage that can't be understood is refused, and never guessed at.
+
+## Other rules
+- Names of places and floors, and tags outside a drawing, are matched whatever their case.
+- A place's name and a tag are each used once in a station, and a floor's name once in a sketch.
+- Sketches are joined only by passages. Floors of the same name aren't, and entrances aren't joined
+  by the street unless it's drawn.
+- An elevator needs doors on two floors or more. It can be walked through where it opens on both
+  sides, unless it's closed.
+- Closing equipment closes all of it. A closed escalator can't be walked on.
+- Among routes of the same length, the choice is always the same, and follows the order of the file.
+- A blank line or a comment inside a drawing is a gap in it.
+- Only what leads toward the goal is listed as a block, with every reason that it can't be used.
+  There may be more blocks behind it.
+- Only the first mistake in a file is reported.
+- `platforms` exits with 1 if a way in or out has no route today, and not for a risk.

@@ -1,3 +1,142 @@
 # Step Free Station Routes
 
-`stepfree` reads a station that's drawn in cross section, and lists the areas in it.
+`stepfree` reads a station that's drawn in cross section, and writes directions that suit a
+passenger's needs and today's outages. It names the elevators whose failure would cut off a
+platform. When there's no route, it says where access ends and what blocks it.
+
+`stet build` builds it as tmp/main. The examples below call it `stepfree`, and use
+[Harbour Road](examples/harbour-road.station).
+
+## Commands
+
+**`route`** writes directions. Leave out `--from` or `--to` to use whichever entrance is best.
+
+```console
+$ stepfree route examples/harbour-road.station --from "High Street" --to "Platform 2" --step-free --width 75cm
+Harbour Road: from High Street to Platform 2
+Needs: step-free, a clear width of 75cm
+Closed: nothing
+
+1. Start at High Street (Street).
+2. Go east to elevator A. Enter by its west door, ride down to Concourse, and leave by the opposite door.
+3. Go east to gate G2. Pass through it.
+4. Go east to passage SUBWAY. Follow it to its other end, in Dock side.
+5. Go north to elevator C. Enter by its south door, ride down to Tracks, and leave by the opposite door.
+6. Go south to Platform 2.
+
+This journey is cut off if elevator A or elevator C fails.
+```
+
+```console
+$ stepfree route examples/harbour-road.station --to "Platform 1" --step-free --outages examples/today.outages
+Harbour Road: from any entrance to Platform 1
+Needs: step-free
+Closed: escalator E1, elevator B (door fault, engineer due at 14:00)
+
+There is no route.
+Access ends at Paid area (Concourse):
+- elevator B to Platform 1 (Tracks): closed (door fault, engineer due at 14:00)
+- stairs S2 to Lost property (Mezzanine): not step-free
+- escalator E3 to Platform 1 (Tracks): not step-free, only goes the other way
+```
+
+**`platforms`** judges the way in to each platform from the entrances, and the way out again.
+
+```console
+$ stepfree platforms examples/harbour-road.station --step-free --closed R1
+Harbour Road: access to the platforms
+Needs: step-free
+Closed: ramp R1
+
+Platform 1
+  The way in is cut off if elevator A or elevator B fails.
+  The way out is cut off if elevator B or elevator A fails.
+
+Platform 2
+  The way in is cut off if elevator A or elevator C fails.
+  The way out is cut off if elevator C or elevator A fails.
+```
+
+**`areas`** lists the areas and equipment that were recovered from the sketches. Read it after you
+change a drawing.
+
+`route` and `platforms` take these options. With none, a route may use anything, including stairs.
+
+| Option | The passenger can't use |
+|-|-|
+| `--step-free` | stairs or escalators |
+| `--avoid KIND` | any `elevator`, `ramp`, `escalator`, `stairs`, `gate` or `passage` |
+| `--width 75cm` | anything narrower, or a gate or an elevator with no recorded width |
+| `--steepest 1:12` | a steeper ramp, or one with no recorded slope |
+| `--closed A,E1` | this equipment |
+| `--outages FILE` | the equipment in the file, whose lines look like `A, E1: flooded`. The reason is optional |
+
+`--avoid`, `--closed` and `--outages` can be repeated. The exit code is 0 if there's access, 1 if a
+route doesn't exist, 2 if the input is refused, and 3 if the output couldn't be written.
+
+## Drawing a station
+
+```text
+station Riverside
+entrance Quay
+platform Platform 1
+
+sketch Main hall
+sides west east
+Street    : (Quay)==========<|
+          :        #S1  ^E1  |A
+Mezzanine :   ===============|=(Office)
+          :        #S2       |
+Tracks    :     =============+>==[G1 G2]==(Platform 1)
+
+// The wide gate is the second one.
+width G2 90cm
+```
+
+A row of a drawing has a colon and a space, with the floor's name before them if it's a floor. Marks
+line up as they do on the screen, so tabs aren't allowed. An *area* is an unbroken stretch of one
+floor. Each piece of equipment has a *tag* of capital letters and digits. On a line that runs between
+floors, write the tag right after one of its marks.
+
+| Mark | Means |
+|-|-|
+| `===` | Floor. A gap is a wall or a drop |
+| `(Ticket hall)` | A place on the floor |
+| `\|` | An elevator's shaft, which goes straight down. It divides any floor that it meets |
+| `<\|` `\|>` `<\|>` | Doors on the left, the right or both. With no door, the elevator doesn't stop |
+| `+` | Floor that goes around a shaft, which may have doors, as in `<+`. With the same stairs, escalator or ramp mark straight above and below it, that line passes without stopping |
+| `#` | Stairs |
+| `^` `v` | An escalator that goes up, or down |
+| `/` `\` | A ramp |
+| `[G1 G2> <G3]` | Ticket gates, side by side. An arrow makes one one-way |
+| `{SUBWAY}` | One end of a level passage. The other has the same tag, on a floor of the same name, in any sketch |
+
+Stairs, escalators and ramps have one mark in each row, straight or diagonally below the last. They
+start in the row below one floor, and end in the row above another. A few steps within a floor have
+to be drawn as stairs between two floors.
+
+| Statement | Says |
+|-|-|
+| `station NAME` | The station's name |
+| `sketch NAME` | That a drawing begins |
+| `sides LEFT RIGHT` | What directions call that sketch's left and right. It goes before the drawing |
+| `entrance PLACE`, `platform PLACE` | What a place is |
+| `width TAG 90cm` | The clear width of a piece of equipment |
+| `slope TAG 1:12` | The slope of a ramp |
+
+## What's proved, and what's tested
+
+These are proved for every station that the reader can produce, whenever the program gives an answer:
+
+- The route that's found uses nothing that's closed, and nothing that the options above rule out. So
+  a step-free route has no stairs or escalators.
+- It goes from the start's area to the goal's with no gaps, and only gets on and off equipment where
+  that equipment allows.
+- If such a route exists, one is found, and no other uses fewer pieces of equipment.
+- An elevator is named as a risk exactly when every such route uses it.
+- Each stop that's traced for an elevator is at a door mark, on that side of its own unbroken shaft.
+
+The rest is only tested: turning text into marks and areas, finding every door, tracing the other
+equipment and which way it runs, reading options and outages, working out where access ends, and all
+the wording. The tests include generated stations, which are drawn, read back and compared with a
+plain model, and a station of 500 sketches.

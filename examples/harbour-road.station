@@ -20,7 +20,7 @@ sides south north
 Quay      :                          ===(Dock Lane)
           :                          /R1
           :                         /
-Concourse : {SUBWAY}=======<+==[G3]====
+Concourse : {SUBWAY}(Foyer)<+==[G3]====
           :    #S4     ^E4  |C
           :     #      ^    |
 Tracks    :   (Platform 2)==+>=

@@ -208,7 +208,7 @@ test "platforms judges the way in and the way out, from all the entrances" with 
 
     Platform 2
       The way in has no route.
-        Access ends at the area on Concourse at line 23, column 13:
+        Access ends at Foyer (Concourse):
         - elevator C to Platform 2 (Tracks): closed
         - stairs S4 to Platform 2 (Tracks): to be avoided
         - escalator E4 to Platform 2 (Tracks): only goes the other way
