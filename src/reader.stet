@@ -26,9 +26,10 @@ type Draft {
 }
 
 pub fn read_station(source: Str) -> Station {
-  var draft = Draft {}
-  for row, line in source.lines() { draft.add_line(row, line) }
+  // So the claims on Station are about the marks in this file.
+  claim if succeeds { result.drawing == read_draft(source).grid }
 
+  draft = read_draft(source)
   name = draft.name else fail Mistake.in_row(0, "the file needs a line such as: station Riverside")
   if draft.grid.areas.is_empty() { fail Mistake.in_row(0, "no floor is drawn") }
 
@@ -36,7 +37,13 @@ pub fn read_station(source: Str) -> Station {
   record_roles(edit places, draft.designations)
   var equipment = tracing.find_equipment(draft.grid)
   record_measurements(edit equipment, draft.measurements)
-  Station(name, draft.sketches, draft.grid.areas, places, equipment)
+  Station(name, draft.sketches, draft.grid, places, equipment)
+}
+
+fn read_draft(source: Str) -> Draft {
+  var draft = Draft {}
+  for row, line in source.lines() { draft.add_line(row, line) }
+  draft
 }
 
 fn Draft.add_line(edit self, row: Size, line: Str) {
@@ -166,7 +173,18 @@ fn record_roles(edit places: List<Place>, designations: [Designation]) {
   }
 }
 
+spec fn differs_only_in_measures(a: Equipment, b: Equipment) -> Bool {
+  a.kind == b.kind
+    and a.tag == b.tag
+    and a.at == b.at
+    and a.stops == b.stops
+    and a.passes == b.passes
+}
+
 fn record_measurements(edit equipment: List<Equipment>, measurements: [Measurement]) {
+  claim equipment.size == old equipment.size
+  claim every index, piece in equipment { differs_only_in_measures(piece, (old equipment)[index]) }
+
   var by_tag = Map<Text, Size>()
   for index, piece in equipment { by_tag[piece.tag] = index }
 

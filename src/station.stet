@@ -1,5 +1,7 @@
 // A station, as it's recovered from its sketches.
 import unicode
+import ./as_drawn
+import ./grid { Grid }
 import ./measures { Slope, Width }
 import ./mistakes { Position }
 
@@ -56,7 +58,12 @@ pub type Station {
   pub readonly equipment: List<Equipment>,
   // For each area, the equipment that stops there.
   pub readonly nearby: List<List<Size>>,
+  // The marks that all this was recovered from.
+  pub readonly drawing: ProofOnly<Grid>,
 }
+  // No code can make or change a station so that it disagrees with its drawing.
+  claim @areas == @drawing.areas
+  claim as_drawn.is_faithful(@drawing, @equipment)
   claim @nearby.size == @areas.size
   claim every index, piece in @equipment { is_indexed(@nearby, index, piece.stops) }
 
@@ -69,12 +76,15 @@ pub spec fn is_indexed(nearby: [List<Size>], index: Int, stops: [Stop]) -> Bool 
 pub fn Station.new(
   name: Str,
   take sketches: List<Sketch>,
-  take areas: List<Area>,
+  grid: Grid,
   take places: List<Place>,
   take equipment: List<Equipment>,
 ) -> Station {
+  proved require as_drawn.is_faithful(grid, equipment)
+
+  areas = grid.areas
   nearby = index_by_area(equipment, areas.size)
-  Station { name, sketches, areas, places, equipment, nearby }
+  Station { name, sketches, areas, places, equipment, nearby, drawing: proof_only(grid) }
 }
 
 fn index_by_area(equipment: [Equipment], area_count: Size) -> List<List<Size>> {

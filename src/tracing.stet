@@ -1,6 +1,7 @@
 // Recovers the equipment from a grid, by following each line from its top to its bottom, and by
 // reading the gates and passages that are written in the floors.
 import unicode
+import ./as_drawn
 import ./grid { Grid, Label, Mark, is_tag }
 import ./mistakes { Mistake, Position }
 import ./station { Equipment, Kind, Side, Stop, one_way }
@@ -8,42 +9,14 @@ import ./station { Equipment, Kind, Side, Stop, one_way }
 // Each tag, by the position of the mark that it's written beside.
 type Tags = Map<Position, Text>
 
-// The stop is in the area of a door mark, which is on the stop's side of a shaft in this column.
-spec fn is_at_door(grid: Grid, shaft_column: Int, stop: Stop) -> Bool {
-  cell = grid.cell(stop.at.row, stop.at.column)
-  cell.area == stop.area and match stop.door {
-    some(:left) => cell.mark == :left_door and stop.at.column == shaft_column - 1
-    some(:right) => cell.mark == :right_door and stop.at.column == shaft_column + 1
-    none => false
-  }
-}
-
-spec fn stops_only_at_doors(grid: Grid, elevator: Equipment) -> Bool {
-  opaque
-  every stop in elevator.stops {
-    is_at_door(grid, elevator.at.column, stop)
-      and elevator.at.row <= stop.at.row
-      and every row in elevator.at.row..=stop.at.row {
-        grid.mark(row, elevator.at.column) is :shaft | :crossing
-      }
-  }
-}
-
-spec fn elevators_keep_to_doors(grid: Grid, equipment: [Equipment]) -> Bool {
-  every piece in equipment {
-    if piece.kind == :elevator { stops_only_at_doors(grid, piece) }
-  }
-}
-
 // Returns the equipment in reading order.
 pub fn find_equipment(grid: Grid) -> List<Equipment> {
-  // An elevator never serves a floor that its shaft merely passes through.
-  claim if succeeds { elevators_keep_to_doors(grid, result) }
+  claim if succeeds { as_drawn.is_faithful(grid, result) }
 
   tags = find_tags(grid)
   var found = List<Equipment>()
   for row in 0..grid.rows.size {
-    invariant elevators_keep_to_doors(grid, found)
+    invariant as_drawn.is_faithful(grid, found)
 
     for column, cell in grid.rows[row].cells {
       at = Position { row, column }
@@ -122,7 +95,7 @@ fn check_door_has_shaft(grid: Grid, at: Position, mark: Mark) {
 }
 
 fn trace_elevator(grid: Grid, tags: Tags, top: Position) -> Equipment {
-  claim if succeeds { stops_only_at_doors(grid, result) }
+  claim if succeeds { result.kind == :elevator and as_drawn.is_drawn(grid, result) }
 
   var shaft = List<Position>(), stops = List<Stop>(), passes = List<Text>(), at = top
   while is_shaft(grid, at.row, at.column) {
@@ -146,7 +119,10 @@ fn trace_elevator(grid: Grid, tags: Tags, top: Position) -> Equipment {
 // The stops that an elevator makes at one mark of its shaft.
 fn doors_beside(grid: Grid, shaft: Position) -> List<Stop> {
   claim every stop in result {
-    is_at_door(grid, shaft.column, stop) and stop.at.row == shaft.row
+    as_drawn.is_at_door(grid, shaft.column, stop)
+      and stop.at.row == shaft.row
+      and stop.can_enter
+      and stop.can_leave
   }
 
   var stops = List<Stop>()
