@@ -5,6 +5,10 @@ import ./mistakes { Position }
 import ./station { Equipment, Stop }
 
 pub spec fn is_faithful(grid: Grid, equipment: [Equipment]) -> Bool {
+  all_are_drawn(grid, equipment) and has_every_door(grid, equipment)
+}
+
+pub spec fn all_are_drawn(grid: Grid, equipment: [Equipment]) -> Bool {
   every piece in equipment { is_drawn(grid, piece) }
 }
 
@@ -31,13 +35,41 @@ pub spec fn shaft_reaches(grid: Grid, top: Position, last_row: Size) -> Bool {
     and every row in top.row..=last_row { grid.mark(row, top.column) is :shaft | :crossing }
 }
 
-// An elevator never serves a floor that its shaft merely passes through.
+pub spec fn stops_at(stops: [Stop], row: Int, column: Int) -> Bool {
+  any stop in stops { stop.at.row == row and stop.at.column == column }
+}
+
+// Each door that's beside this mark of a shaft is one of the stops.
+pub spec fn has_doors_beside(grid: Grid, row: Int, column: Int, stops: [Stop]) -> Bool {
+  (grid.mark(row, column - 1) != :left_door or stops_at(stops, row, column - 1))
+    and (grid.mark(row, column + 1) != :right_door or stops_at(stops, row, column + 1))
+}
+
+// An elevator serves every door of its shaft, and never a floor that the shaft merely passes
+// through.
 pub spec fn is_elevator(grid: Grid, top: Position, stops: [Stop]) -> Bool {
   opaque
-  every stop in stops {
+  only_at_doors = every stop in stops {
     is_at_door(grid, top.column, stop)
       and shaft_reaches(grid, top, stop.at.row)
       and stop.can_enter
       and stop.can_leave
+  }
+
+  only_at_doors
+    and grid.mark(top.row - 1, top.column) is not :shaft | :crossing
+    and every row: Size {
+      if shaft_reaches(grid, top, row) { has_doors_beside(grid, row, top.column, stops) }
+    }
+}
+
+// No door mark is left without an elevator.
+pub spec fn has_every_door(grid: Grid, equipment: [Equipment]) -> Bool {
+  every at: Position {
+    if grid.mark(at.row, at.column) is :left_door | :right_door {
+      any piece in equipment {
+        piece.kind == :elevator and stops_at(piece.stops, at.row, at.column)
+      }
+    }
   }
 }

@@ -6,6 +6,8 @@ import ./grid { Grid, Label, Mark, is_tag }
 import ./mistakes { Mistake, Position }
 import ./station { Equipment, Kind, Side, Stop, one_way }
 
+part tracing_proofs
+
 // Each tag, by the position of the mark that it's written beside.
 type Tags = Map<Position, Text>
 
@@ -13,12 +15,32 @@ type Tags = Map<Position, Text>
 pub fn find_equipment(grid: Grid) -> List<Equipment> {
   claim if succeeds { as_drawn.is_faithful(grid, result) }
 
+  var found = trace_lines(grid)
+  for label in grid.labels {
+    if label.kind == :gates { found.append(read_gates(grid, label)) }
+  }
+
+  found.append(find_passages(grid))
+  found.sort_by(piece => (piece.at.row, piece.at.column))
+  check_tags_differ(found)
+  found
+}
+
+// Finds the elevators and the flights.
+fn trace_lines(grid: Grid) -> List<Equipment> {
+  claim if succeeds {
+    as_drawn.all_are_drawn(grid, result) and as_drawn.has_every_door(grid, result)
+  }
+
   tags = find_tags(grid)
   var found = List<Equipment>()
   for row in 0..grid.rows.size {
-    invariant as_drawn.is_faithful(grid, found)
+    invariant as_drawn.all_are_drawn(grid, found)
+    invariant is_traced_before(grid, found, row, 0)
 
     for column, cell in grid.rows[row].cells {
+      invariant is_traced_before(grid, found, row, column)
+
       at = Position { row, column }
       check_door_has_shaft(grid, at, cell.mark)
       if is_shaft(grid, row, column) and not is_shaft(grid, row - 1, column) {
@@ -29,13 +51,7 @@ pub fn find_equipment(grid: Grid) -> List<Equipment> {
     }
   }
 
-  for label in grid.labels {
-    if label.kind == :gates { found.append(read_gates(grid, label)) }
-  }
-
-  found.append(find_passages(grid))
-  found.sort_by(piece => (piece.at.row, piece.at.column))
-  check_tags_differ(found)
+  proof traced_doors_are_stops(grid, found)
   found
 }
 
@@ -95,11 +111,17 @@ fn check_door_has_shaft(grid: Grid, at: Position, mark: Mark) {
 }
 
 fn trace_elevator(grid: Grid, tags: Tags, top: Position) -> Equipment {
-  claim if succeeds { result.kind == :elevator and as_drawn.is_drawn(grid, result) }
+  proved require grid.mark(top.row - 1, top.column) is not :shaft | :crossing
+  claim if succeeds {
+    result.kind == :elevator and result.at == top and as_drawn.is_drawn(grid, result)
+  }
 
   var shaft = List<Position>(), stops = List<Stop>(), passes = List<Text>(), at = top
   while is_shaft(grid, at.row, at.column) {
     invariant every row in top.row..at.row { grid.mark(row, top.column) is :shaft | :crossing }
+    invariant every row in top.row..at.row {
+      as_drawn.has_doors_beside(grid, row, top.column, stops)
+    }
 
     shaft.push(at)
     doors = doors_beside(grid, at)
@@ -124,6 +146,8 @@ fn doors_beside(grid: Grid, shaft: Position) -> List<Stop> {
       and stop.can_enter
       and stop.can_leave
   }
+
+  claim as_drawn.has_doors_beside(grid, shaft.row, shaft.column, result)
 
   var stops = List<Stop>()
   if grid.mark(shaft.row, shaft.column - 1) == :left_door {
