@@ -1,11 +1,13 @@
 // Says what it means for equipment to be as it's drawn, in terms of the marks alone. Only claims
 // use this, and it shares nothing with tracing.stet, which it judges.
-import ./grid { Grid }
+import ./grid { Cell, Grid, Mark }
 import ./mistakes { Position }
-import ./station { Equipment, Stop }
+import ./station { Equipment, Kind, Stop }
 
 pub spec fn is_faithful(grid: Grid, equipment: [Equipment]) -> Bool {
-  all_are_drawn(grid, equipment) and has_every_door(grid, equipment)
+  all_are_drawn(grid, equipment)
+    and has_every_door(grid, equipment)
+    and has_every_flight(grid, equipment)
 }
 
 pub spec fn all_are_drawn(grid: Grid, equipment: [Equipment]) -> Bool {
@@ -14,17 +16,36 @@ pub spec fn all_are_drawn(grid: Grid, equipment: [Equipment]) -> Bool {
 
 // Widths and slopes aren't part of a drawing, so they play no part here.
 pub spec fn is_drawn(grid: Grid, piece: Equipment) -> Bool {
-  if piece.kind == :elevator { is_elevator(grid, piece.at, piece.stops) }
+  match piece.kind {
+    :elevator => is_elevator(grid, piece.at, piece.stops)
+    :stairs | :escalator | :ramp => is_flight(grid, piece.kind, piece.at, piece.stops)
+    :gate | :passage => true
+  }
+}
+
+pub spec fn cell_at(grid: Grid, row: Int, column: Int) -> Cell {
+  if 0 <= row < grid.rows.size and 0 <= column < grid.rows[row].cells.size {
+    grid.rows[row].cells[column]
+  } else {
+    Cell { mark: :blank, area: none }
+  }
+}
+
+pub spec fn mark_at(grid: Grid, row: Int, column: Int) -> Mark { cell_at(grid, row, column).mark }
+
+// The stop is in the area that's drawn under it.
+pub spec fn is_on_floor(grid: Grid, stop: Stop) -> Bool {
+  cell_at(grid, stop.at.row, stop.at.column).area == stop.area
 }
 
 // Elevators
 
 // The stop is in the area of a door mark, which is on the stop's side of a shaft in this column.
 pub spec fn is_at_door(grid: Grid, shaft_column: Int, stop: Stop) -> Bool {
-  cell = grid.cell(stop.at.row, stop.at.column)
-  cell.area == stop.area and match stop.door {
-    some(:left) => cell.mark == :left_door and stop.at.column == shaft_column - 1
-    some(:right) => cell.mark == :right_door and stop.at.column == shaft_column + 1
+  mark = mark_at(grid, stop.at.row, stop.at.column)
+  is_on_floor(grid, stop) and match stop.door {
+    some(:left) => mark == :left_door and stop.at.column == shaft_column - 1
+    some(:right) => mark == :right_door and stop.at.column == shaft_column + 1
     none => false
   }
 }
@@ -32,7 +53,7 @@ pub spec fn is_at_door(grid: Grid, shaft_column: Int, stop: Stop) -> Bool {
 // An unbroken shaft runs from `top` down to this row.
 pub spec fn shaft_reaches(grid: Grid, top: Position, last_row: Size) -> Bool {
   top.row <= last_row
-    and every row in top.row..=last_row { grid.mark(row, top.column) is :shaft | :crossing }
+    and every row in top.row..=last_row { mark_at(grid, row, top.column) is :shaft | :crossing }
 }
 
 pub spec fn stops_at(stops: [Stop], row: Int, column: Int) -> Bool {
@@ -41,8 +62,8 @@ pub spec fn stops_at(stops: [Stop], row: Int, column: Int) -> Bool {
 
 // Each door that's beside this mark of a shaft is one of the stops.
 pub spec fn has_doors_beside(grid: Grid, row: Int, column: Int, stops: [Stop]) -> Bool {
-  (grid.mark(row, column - 1) != :left_door or stops_at(stops, row, column - 1))
-    and (grid.mark(row, column + 1) != :right_door or stops_at(stops, row, column + 1))
+  (mark_at(grid, row, column - 1) != :left_door or stops_at(stops, row, column - 1))
+    and (mark_at(grid, row, column + 1) != :right_door or stops_at(stops, row, column + 1))
 }
 
 // An elevator serves every door of its shaft, and never a floor that the shaft merely passes
@@ -57,7 +78,7 @@ pub spec fn is_elevator(grid: Grid, top: Position, stops: [Stop]) -> Bool {
   }
 
   only_at_doors
-    and grid.mark(top.row - 1, top.column) is not :shaft | :crossing
+    and mark_at(grid, top.row - 1, top.column) is not :shaft | :crossing
     and every row: Size {
       if shaft_reaches(grid, top, row) { has_doors_beside(grid, row, top.column, stops) }
     }
@@ -66,10 +87,104 @@ pub spec fn is_elevator(grid: Grid, top: Position, stops: [Stop]) -> Bool {
 // No door mark is left without an elevator.
 pub spec fn has_every_door(grid: Grid, equipment: [Equipment]) -> Bool {
   every at: Position {
-    if grid.mark(at.row, at.column) is :left_door | :right_door {
+    if mark_at(grid, at.row, at.column) is :left_door | :right_door {
       any piece in equipment {
         piece.kind == :elevator and stops_at(piece.stops, at.row, at.column)
       }
     }
   }
+}
+
+// Flights, which are stairs, escalators and ramps
+
+pub spec fn is_drawn_with(kind: Kind, mark: Mark) -> Bool {
+  match kind {
+    :stairs => mark == :stairs
+    :escalator => mark is :up_escalator | :down_escalator
+    :ramp => mark == :ramp
+    :elevator | :gate | :passage => false
+  }
+}
+
+// A line of these marks is in this cell, or passes it at a crossing.
+pub spec fn carries(grid: Grid, mark: Mark, row: Int, column: Int) -> Bool {
+  mark_at(grid, row, column) == mark
+    or mark_at(grid, row, column) == :crossing
+      and mark_at(grid, row - 1, column) == mark
+      and mark_at(grid, row + 1, column) == mark
+}
+
+// A line of these marks is in this row, within one column of this one.
+pub spec fn is_near(grid: Grid, mark: Mark, row: Int, column: Int) -> Bool {
+  carries(grid, mark, row, column - 1)
+    or carries(grid, mark, row, column)
+    or carries(grid, mark, row, column + 1)
+}
+
+// An unbroken line of one mark runs from `top` down to this cell.
+pub spec fn runs_to(grid: Grid, mark: Mark, top: Position, row: Int, column: Int) -> Bool {
+  decreases row
+
+  if row <= top.row { return row == top.row and column == top.column }
+
+  carries(grid, mark, row, column)
+    and (runs_to(grid, mark, top, row - 1, column - 1)
+      or runs_to(grid, mark, top, row - 1, column)
+      or runs_to(grid, mark, top, row - 1, column + 1))
+}
+
+// A line that ends in this column meets the stop's floor. That's straight ahead if there's a floor
+// there, and otherwise at a corner.
+pub spec fn lands(grid: Grid, column: Int, stop: Stop) -> Bool {
+  is_on_floor(grid, stop)
+    and column - 1 <= stop.at.column <= column + 1
+    and (stop.at.column == column or not mark_at(grid, stop.at.row, column).is_floor)
+}
+
+// The stop is where the line from `top` meets a floor, after its last mark.
+pub spec fn is_at_foot(grid: Grid, mark: Mark, top: Position, stop: Stop) -> Bool {
+  any last: Position {
+    runs_to(grid, mark, top, last.row, last.column)
+      and stop.at.row == last.row + 1
+      and not is_near(grid, mark, stop.at.row, last.column)
+      and lands(grid, last.column, stop)
+  }
+}
+
+// The flight is of the kind that its marks say, joins the floors at the two ends of its line, and
+// can be taken in just the directions that its marks allow.
+pub spec fn is_flight(grid: Grid, kind: Kind, top: Position, stops: [Stop]) -> Bool {
+  opaque
+  if stops.size != 2 { return false }
+
+  mark = mark_at(grid, top.row, top.column)
+  (upper, lower) = if stops[0].at.row < stops[1].at.row {
+    (stops[0], stops[1])
+  } else {
+    (stops[1], stops[0])
+  }
+
+  (goes_up, goes_down) = (mark != :down_escalator, mark != :up_escalator)
+  is_drawn_with(kind, mark)
+    and upper.at.row == top.row - 1
+    and not is_near(grid, mark, upper.at.row, top.column)
+    and lands(grid, top.column, upper)
+    and is_at_foot(grid, mark, top, lower)
+    and upper.can_enter == goes_down
+    and lower.can_leave == goes_down
+    and lower.can_enter == goes_up
+    and upper.can_leave == goes_up
+}
+
+// If a flight's line begins at this mark, it's among the equipment.
+pub spec fn has_flight_from(grid: Grid, equipment: [Equipment], at: Position) -> Bool {
+  mark = mark_at(grid, at.row, at.column)
+  if mark is :stairs | :up_escalator | :down_escalator | :ramp
+      and not is_near(grid, mark, at.row - 1, at.column) {
+    any piece in equipment { piece.at == at and is_drawn_with(piece.kind, mark) }
+  }
+}
+
+pub spec fn has_every_flight(grid: Grid, equipment: [Equipment]) -> Bool {
+  every at: Position { has_flight_from(grid, equipment, at) }
 }

@@ -29,7 +29,9 @@ pub fn find_equipment(grid: Grid) -> List<Equipment> {
 // Finds the elevators and the flights.
 fn trace_lines(grid: Grid) -> List<Equipment> {
   claim if succeeds {
-    as_drawn.all_are_drawn(grid, result) and as_drawn.has_every_door(grid, result)
+    as_drawn.all_are_drawn(grid, result)
+      and as_drawn.has_every_door(grid, result)
+      and as_drawn.has_every_flight(grid, result)
   }
 
   tags = find_tags(grid)
@@ -202,6 +204,15 @@ fn touching(at: Position, toward: Toward, test: fn(Int, Int) -> Bool) -> List<Po
 
 // Where the flight at `at` goes on, or none if it ends there.
 fn next_mark(grid: Grid, at: Position, toward: Toward) -> Position? {
+  claim if succeeds and flight_mark(grid, at.row, at.column) is some(line) {
+    match result {
+      some(found) => found.row == at.row + toward.rows
+        and at.column - 1 <= found.column <= at.column + 1
+        and as_drawn.carries(grid, line, found.row, found.column)
+      none => not as_drawn.is_near(grid, line, at.row + toward.rows, at.column)
+    }
+  }
+
   mark = flight_mark(grid, at.row, at.column)
   next = touching(at, toward, (row, column) => flight_mark(grid, row, column) == mark)
   if next.size > 1 {
@@ -212,10 +223,19 @@ fn next_mark(grid: Grid, at: Position, toward: Toward) -> Position? {
 }
 
 fn trace_flight(grid: Grid, tags: Tags, top: Position, mark: Mark) -> Equipment {
-  claim if succeeds { result.kind != :elevator }
+  proved require mark == grid.mark(top.row, top.column) and flight_kind(mark) is not none
+  proved require not as_drawn.is_near(grid, mark, top.row - 1, top.column)
+  claim if succeeds {
+    result.at == top
+      and as_drawn.is_drawn_with(result.kind, mark)
+      and as_drawn.is_drawn(grid, result)
+  }
 
   var line: List<Position> = [top], bottom = top
   while next_mark(grid, bottom, :down) is some(next) {
+    invariant top.row <= bottom.row and as_drawn.carries(grid, mark, bottom.row, bottom.column)
+    invariant as_drawn.runs_to(grid, mark, top, bottom.row, bottom.column)
+
     line.push(next)
     bottom = next
   }
@@ -224,6 +244,7 @@ fn trace_flight(grid: Grid, tags: Tags, top: Position, mark: Mark) -> Equipment 
 
   upper = landing(grid, top, :up)
   lower = landing(grid, bottom, :down)
+  prove as_drawn.is_at_foot(grid, mark, top, lower)
   stops: List<Stop> = match mark {
     :up_escalator => one_way(lower, upper)
     :down_escalator => one_way(upper, lower)
@@ -245,6 +266,13 @@ fn check_clear_of_floor(grid: Grid, at: Position) {
 
 // A flight ends on the floor that's straight ahead, or else on the one at a corner.
 fn landing(grid: Grid, end: Position, toward: Toward) -> Stop {
+  claim if succeeds {
+    result.at.row == end.row + toward.rows
+      and as_drawn.lands(grid, end.column, result)
+      and result.can_enter
+      and result.can_leave
+  }
+
   floors = touching(end, toward, (row, column) => grid.mark(row, column).is_floor)
   at = floors.first_where(floor => floor.column == end.column) else match floors {
     [only] => only

@@ -14,6 +14,7 @@ spec fn is_traced(grid: Grid, found: [Equipment], at: Position) -> Bool {
   (mark != :left_door or is_shaft(grid, at.row, at.column + 1))
     and (mark != :right_door or is_shaft(grid, at.row, at.column - 1))
     and (not is_shaft(grid, at.row, at.column) or is_in_an_elevator(grid, found, at.row, at.column))
+    and as_drawn.has_flight_from(grid, found, at)
 }
 
 // Each mark that comes before this one in reading order has been dealt with.
