@@ -1,6 +1,6 @@
 // Says what it means for equipment to be as it's drawn, in terms of the marks alone. Only claims
 // use this, and it shares nothing with tracing.stet, which it judges.
-import ./grid { Cell, Grid, Mark }
+import ./grid { Cell, Grid, Label, Mark }
 import ./mistakes { Position }
 import ./station { Equipment, Kind, Stop }
 
@@ -8,6 +8,7 @@ pub spec fn is_faithful(grid: Grid, equipment: [Equipment]) -> Bool {
   all_are_drawn(grid, equipment)
     and has_every_door(grid, equipment)
     and has_every_flight(grid, equipment)
+    and has_every_gate(grid, grid.labels, equipment)
 }
 
 pub spec fn all_are_drawn(grid: Grid, equipment: [Equipment]) -> Bool {
@@ -19,7 +20,8 @@ pub spec fn is_drawn(grid: Grid, piece: Equipment) -> Bool {
   match piece.kind {
     :elevator => is_elevator(grid, piece.at, piece.stops)
     :stairs | :escalator | :ramp => is_flight(grid, piece.kind, piece.at, piece.stops)
-    :gate | :passage => true
+    :gate => is_gate(grid, piece.tag, piece.stops)
+    :passage => true
   }
 }
 
@@ -187,4 +189,54 @@ pub spec fn has_flight_from(grid: Grid, equipment: [Equipment], at: Position) ->
 
 pub spec fn has_every_flight(grid: Grid, equipment: [Equipment]) -> Bool {
   every at: Position { has_flight_from(grid, equipment, at) }
+}
+
+// Gates
+
+// The gate is this word of a gate line, such as G1> or <G2 or G3. It joins the floors on the line's
+// two sides, and can be passed either way, except against an arrow.
+pub spec fn is_gate_for(grid: Grid, label: Label, word: [u8], tag: [u8], stops: [Stop]) -> Bool {
+  opaque
+  if stops.size != 2 { return false }
+
+  (left, right) = if stops[0].at.column < stops[1].at.column {
+    (stops[0], stops[1])
+  } else {
+    (stops[1], stops[0])
+  }
+
+  (goes_left, goes_right) = (word.last() != '>', word.first() != '<')
+  (word == tag and goes_left and goes_right or word == tag + ['>'] or word == ['<'] + tag)
+    and left.at.row == label.at.row
+    and left.at.column == label.at.column - 1
+    and is_on_floor(grid, left)
+    and right.at.row == label.at.row
+    and right.at.column == label.at.column + label.width
+    and is_on_floor(grid, right)
+    and left.can_enter == goes_right
+    and right.can_leave == goes_right
+    and right.can_enter == goes_left
+    and left.can_leave == goes_left
+}
+
+pub spec fn is_gate(grid: Grid, tag: [u8], stops: [Stop]) -> Bool {
+  opaque
+  any label in grid.labels {
+    label.kind == :gates
+      and any word in label.text.word_list() { is_gate_for(grid, label, word, tag, stops) }
+  }
+}
+
+pub spec fn has_gates_of(grid: Grid, label: Label, equipment: [Equipment]) -> Bool {
+  every word in label.text.word_list() {
+    any piece in equipment {
+      piece.kind == :gate and is_gate_for(grid, label, word, piece.tag, piece.stops)
+    }
+  }
+}
+
+pub spec fn has_every_gate(grid: Grid, labels: [Label], equipment: [Equipment]) -> Bool {
+  every label in labels {
+    if label.kind == :gates { has_gates_of(grid, label, equipment) }
+  }
 }

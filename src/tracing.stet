@@ -16,10 +16,7 @@ pub fn find_equipment(grid: Grid) -> List<Equipment> {
   claim if succeeds { as_drawn.is_faithful(grid, result) }
 
   var found = trace_lines(grid)
-  for label in grid.labels {
-    if label.kind == :gates { found.append(read_gates(grid, label)) }
-  }
-
+  found.append(find_gates(grid))
   found.append(find_passages(grid))
   found.sort_by(piece => (piece.at.row, piece.at.column))
   check_tags_differ(found)
@@ -293,25 +290,51 @@ fn checked_tag(text: Str, at: Position) -> Text {
   text
 }
 
+fn find_gates(grid: Grid) -> List<Equipment> {
+  claim if succeeds {
+    as_drawn.all_are_drawn(grid, result) and as_drawn.has_every_gate(grid, grid.labels, result)
+  }
+
+  var gates = List<Equipment>()
+  for at, label in grid.labels {
+    invariant as_drawn.all_are_drawn(grid, gates)
+    invariant as_drawn.has_every_gate(grid, grid.labels[..at], gates)
+
+    if label.kind == :gates { gates.append(read_gates(grid, label)) }
+  }
+
+  gates
+}
+
 // A gate line is several gates side by side, such as [G1> <G2 G3].
 fn read_gates(grid: Grid, label: Label) -> List<Equipment> {
   claim if succeeds {
-    every piece in result { piece.kind == :gate }
+    words = label.text.word_list()
+    result.size == words.size and every index, piece in result {
+      piece.kind == :gate
+        and as_drawn.is_gate_for(grid, label, words[index], piece.tag, piece.stops)
+    }
+  }
+
+  label.text.words().list().map(word => read_gate(grid, label, word))
+}
+
+fn read_gate(grid: Grid, label: Label, word: Str) -> Equipment {
+  claim if succeeds {
+    result.kind == :gate and as_drawn.is_gate_for(grid, label, word, result.tag, result.stops)
   }
 
   left = beside_gates(grid, label, label.at.column - 1)
   right = beside_gates(grid, label, label.at.column + label.width)
-  label.text.words().map(word => {
-    (tag, stops): (Str, List<Stop>) = if word.strip_suffix(">") is some(rest) {
-      (rest, one_way(left, right))
-    } else if word.strip_prefix("<") is some(rest) {
-      (rest, one_way(right, left))
-    } else {
-      (word, [left, right])
-    }
+  (tag, stops): (Str, List<Stop>) = if word.strip_suffix(">") is some(rest) {
+    (rest, one_way(left, right))
+  } else if word.strip_prefix("<") is some(rest) {
+    (rest, one_way(right, left))
+  } else {
+    (word, [left, right])
+  }
 
-    Equipment { kind: :gate, tag: checked_tag(tag, label.at), at: label.at, stops }
-  })
+  Equipment { kind: :gate, tag: checked_tag(tag, label.at), at: label.at, stops }
 }
 
 fn beside_gates(grid: Grid, label: Label, column: Int) -> Stop {
