@@ -1,5 +1,6 @@
 // Says what it means for equipment to be as it's drawn, in terms of the marks alone. Only claims
 // use this, and it shares nothing with tracing.stet, which it judges.
+import unicode
 import ./grid { Cell, Grid, Label, Mark }
 import ./mistakes { Position }
 import ./station { Equipment, Kind, Stop }
@@ -9,6 +10,7 @@ pub spec fn is_faithful(grid: Grid, equipment: [Equipment]) -> Bool {
     and has_every_door(grid, equipment)
     and has_every_flight(grid, equipment)
     and has_every_gate(grid, grid.labels, equipment)
+    and has_every_passage(grid, equipment)
 }
 
 pub spec fn all_are_drawn(grid: Grid, equipment: [Equipment]) -> Bool {
@@ -21,7 +23,7 @@ pub spec fn is_drawn(grid: Grid, piece: Equipment) -> Bool {
     :elevator => is_elevator(grid, piece.at, piece.stops)
     :stairs | :escalator | :ramp => is_flight(grid, piece.kind, piece.at, piece.stops)
     :gate => is_gate(grid, piece.tag, piece.stops)
-    :passage => true
+    :passage => is_passage(grid, piece.tag, piece.stops)
   }
 }
 
@@ -238,5 +240,41 @@ pub spec fn has_gates_of(grid: Grid, label: Label, equipment: [Equipment]) -> Bo
 pub spec fn has_every_gate(grid: Grid, labels: [Label], equipment: [Equipment]) -> Bool {
   every label in labels {
     if label.kind == :gates { has_gates_of(grid, label, equipment) }
+  }
+}
+
+// Passages
+
+pub spec fn is_end_for(grid: Grid, label: Label, stop: Stop) -> Bool {
+  label.kind == :passage
+    and cell_at(grid, label.at.row, label.at.column).area == stop.area
+    and stop.at.row == label.at.row
+    and label.at.column <= stop.at.column <= label.at.column + label.width
+    and stop.can_enter
+    and stop.can_leave
+}
+
+pub spec fn is_end(grid: Grid, tag: [u8], stop: Stop) -> Bool {
+  any label in grid.labels { label.text == tag and is_end_for(grid, label, stop) }
+}
+
+// The passage joins two places where its tag is written, and doesn't hide a change of floor.
+pub spec fn is_passage(grid: Grid, tag: [u8], stops: [Stop]) -> Bool {
+  opaque
+  stops.size == 2
+    and (every stop in stops { is_end(grid, tag, stop) and stop.area < grid.areas.size })
+    and unicode.name_key(grid.areas[stops[0].area].floor)
+      == unicode.name_key(grid.areas[stops[1].area].floor)
+}
+
+pub spec fn has_every_passage(grid: Grid, equipment: [Equipment]) -> Bool {
+  every label in grid.labels {
+    if label.kind == :passage {
+      any piece in equipment {
+        piece.kind == :passage
+          and piece.tag == label.text
+          and any stop in piece.stops { is_end_for(grid, label, stop) }
+      }
+    }
   }
 }

@@ -345,11 +345,22 @@ fn beside_gates(grid: Grid, label: Label, column: Int) -> Stop {
 
 fn find_passages(grid: Grid) -> List<Equipment> {
   claim if succeeds {
-    every piece in result { piece.kind == :passage }
+    as_drawn.all_are_drawn(grid, result) and as_drawn.has_every_passage(grid, result)
   }
 
   var ends_by_tag = Map<Text, List<Stop>>()
-  for label in grid.labels {
+  for at, label in grid.labels {
+    invariant every tag, ends in ends_by_tag {
+      every end in ends { as_drawn.is_end(grid, tag, end) }
+    }
+
+    invariant every done in grid.labels[..at] {
+      if done.kind == :passage {
+        ends_by_tag.get(done.text) is some(ends)
+          and any end in ends { as_drawn.is_end_for(grid, done, end) }
+      }
+    }
+
     if label.kind != :passage { continue }
 
     end = Stop { area: grid.area_at(label.at), at: label.middle() }
@@ -360,6 +371,14 @@ fn find_passages(grid: Grid) -> List<Equipment> {
 }
 
 fn join_passage(grid: Grid, tag: Str, ends: List<Stop>) -> Equipment {
+  claim if succeeds {
+    result.kind == :passage and result.tag == tag and result.stops == ends
+  }
+
+  claim if succeeds and (every end in ends { as_drawn.is_end(grid, tag, end) }) {
+    as_drawn.is_drawn(grid, result)
+  }
+
   [first, second] =
     ends else fail Mistake(ends[0].at, "passage {tag} needs 2 ends, and has {ends.size}")
 
