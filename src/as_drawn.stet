@@ -7,6 +7,7 @@ import ./station { Equipment, Kind, Stop }
 
 pub spec fn is_faithful(grid: Grid, equipment: [Equipment]) -> Bool {
   all_are_drawn(grid, equipment)
+    and tags_differ(equipment)
     and has_every_door(grid, equipment)
     and has_every_flight(grid, equipment)
     and has_every_gate(grid, grid.labels, equipment)
@@ -20,8 +21,10 @@ pub spec fn all_are_drawn(grid: Grid, equipment: [Equipment]) -> Bool {
 // Widths and slopes aren't part of a drawing, so they play no part here.
 pub spec fn is_drawn(grid: Grid, piece: Equipment) -> Bool {
   match piece.kind {
-    :elevator => is_elevator(grid, piece.at, piece.stops)
+    :elevator =>
+      is_elevator(grid, piece.at, piece.stops) and is_tag_of_shaft(grid, piece.tag, piece.at)
     :stairs | :escalator | :ramp => is_flight(grid, piece.kind, piece.at, piece.stops)
+      and is_tag_of_flight(grid, piece.tag, piece.at)
     :gate => is_gate(grid, piece.tag, piece.stops)
     :passage => is_passage(grid, piece.tag, piece.stops)
   }
@@ -40,6 +43,40 @@ pub spec fn mark_at(grid: Grid, row: Int, column: Int) -> Mark { cell_at(grid, r
 // The stop is in the area that's drawn under it.
 pub spec fn is_on_floor(grid: Grid, stop: Stop) -> Bool {
   cell_at(grid, stop.at.row, stop.at.column).area == stop.area
+}
+
+// Tags. Equipment is closed by its tag, so a tag on the wrong piece would close the wrong one.
+
+pub spec fn tags_differ(equipment: [Equipment]) -> Bool {
+  every later in 0..equipment.size {
+    every earlier in 0..later {
+      not equipment[earlier].tag.equals_no_case_ascii(equipment[later].tag)
+    }
+  }
+}
+
+pub spec fn is_written_after(grid: Grid, tag: [u8], at: Position) -> Bool {
+  any label in grid.labels {
+    label.kind == :tag
+      and label.text == tag
+      and label.at.row == at.row
+      and label.at.column == at.column + 1
+  }
+}
+
+pub spec fn is_tag_of_shaft(grid: Grid, tag: [u8], top: Position) -> Bool {
+  opaque
+  any at: Position {
+    is_written_after(grid, tag, at) and at.column == top.column and shaft_reaches(grid, top, at.row)
+  }
+}
+
+pub spec fn is_tag_of_flight(grid: Grid, tag: [u8], top: Position) -> Bool {
+  opaque
+  any at: Position {
+    is_written_after(grid, tag, at)
+      and runs_to(grid, mark_at(grid, top.row, top.column), top, at.row, at.column)
+  }
 }
 
 // Elevators

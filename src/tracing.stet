@@ -55,6 +55,8 @@ fn trace_lines(grid: Grid) -> List<Equipment> {
 }
 
 fn find_tags(grid: Grid) -> Tags {
+  claim if succeeds { are_written(grid, result) }
+
   var tags = Tags()
   for label in grid.labels {
     if label.kind != :tag { continue }
@@ -71,6 +73,10 @@ fn find_tags(grid: Grid) -> Tags {
 
 // A long line may repeat its tag.
 fn tag_of(tags: Tags, line: [Position]) -> Text {
+  claim if succeeds {
+    any at in line { tags.get(at) == result }
+  }
+
   var found: Text? = none
   for at in line {
     tag = tags.get(at) else continue
@@ -84,15 +90,23 @@ fn tag_of(tags: Tags, line: [Position]) -> Text {
   found else fail Mistake(line[0], "this line needs a tag right after one of its marks, as in |A")
 }
 
-// Equipment is closed by its tag, so a tag has to mean just one thing.
+// Equipment is closed by its tag, whatever its case, so a tag has to mean just one thing.
 fn check_tags_differ(equipment: [Equipment]) {
+  claim if succeeds { as_drawn.tags_differ(equipment) }
+
   var seen = Map<Text, Position>()
-  for piece in equipment {
-    if seen.get(piece.tag) is some(first) {
+  for at, piece in equipment {
+    invariant as_drawn.tags_differ(equipment[..at])
+    invariant every done in equipment[..at] {
+      any key, _ in seen { key == done.tag.upper_ascii() }
+    }
+
+    key = piece.tag.upper_ascii()
+    if seen.get(key) is some(first) {
       fail Mistake(piece.at, "{piece.tag} is already the tag of what's at {first}")
     }
 
-    seen[piece.tag] = piece.at
+    seen[key] = piece.at
   }
 }
 
@@ -110,6 +124,7 @@ fn check_door_has_shaft(grid: Grid, at: Position, mark: Mark) {
 }
 
 fn trace_elevator(grid: Grid, tags: Tags, top: Position) -> Equipment {
+  proved require are_written(grid, tags)
   proved require grid.mark(top.row - 1, top.column) is not :shaft | :crossing
   claim if succeeds {
     result.kind == :elevator and result.at == top and as_drawn.is_drawn(grid, result)
@@ -121,6 +136,8 @@ fn trace_elevator(grid: Grid, tags: Tags, top: Position) -> Equipment {
     invariant every row in top.row..at.row {
       as_drawn.has_doors_beside(grid, row, top.column, stops)
     }
+
+    invariant every done in shaft { done.column == top.column and top.row <= done.row < at.row }
 
     shaft.push(at)
     doors = doors_beside(grid, at)
@@ -220,6 +237,7 @@ fn next_mark(grid: Grid, at: Position, toward: Toward) -> Position? {
 }
 
 fn trace_flight(grid: Grid, tags: Tags, top: Position, mark: Mark) -> Equipment {
+  proved require are_written(grid, tags)
   proved require mark == grid.mark(top.row, top.column) and flight_kind(mark) is not none
   proved require not as_drawn.is_near(grid, mark, top.row - 1, top.column)
   claim if succeeds {
@@ -232,6 +250,7 @@ fn trace_flight(grid: Grid, tags: Tags, top: Position, mark: Mark) -> Equipment 
   while next_mark(grid, bottom, :down) is some(next) {
     invariant top.row <= bottom.row and as_drawn.carries(grid, mark, bottom.row, bottom.column)
     invariant as_drawn.runs_to(grid, mark, top, bottom.row, bottom.column)
+    invariant every done in line { as_drawn.runs_to(grid, mark, top, done.row, done.column) }
 
     line.push(next)
     bottom = next

@@ -1,6 +1,10 @@
 // The terms and the lemmas that the proof of tracing uses.
 part of tracing
 
+spec fn are_written(grid: Grid, tags: Tags) -> Bool {
+  every at, tag in tags { as_drawn.is_written_after(grid, tag, at) }
+}
+
 spec fn is_in_an_elevator(grid: Grid, found: [Equipment], row: Size, column: Int) -> Bool {
   any piece in found {
     piece.kind == :elevator
