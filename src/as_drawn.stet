@@ -315,3 +315,36 @@ pub spec fn has_every_passage(grid: Grid, equipment: [Equipment]) -> Bool {
     }
   }
 }
+
+// Routes
+
+// Someone who goes from `entry` to `exit` by this equipment does nothing that the marks forbid.
+// This doesn't go by what the stops say about themselves.
+pub spec fn obeys_marks(grid: Grid, piece: Equipment, entry: Stop, exit: Stop) -> Bool {
+  opaque
+  mark = mark_at(grid, piece.at.row, piece.at.column)
+  match piece.kind {
+    :elevator =>
+      is_at_door(grid, piece.at.column, entry) and is_at_door(grid, piece.at.column, exit)
+    :stairs | :escalator | :ramp => is_drawn_with(piece.kind, mark)
+      and (mark != :up_escalator or exit.at.row < entry.at.row)
+      and (mark != :down_escalator or entry.at.row < exit.at.row)
+    :gate => any label in grid.labels {
+      any word in label.text.word_list() {
+        is_gate_for(grid, label, word, piece.tag, piece.stops)
+          and (word.last() != '>' or entry.at.column < exit.at.column)
+          and (word.first() != '<' or exit.at.column < entry.at.column)
+      }
+    }
+    :passage => is_end(grid, piece.tag, entry) and is_end(grid, piece.tag, exit)
+  }
+}
+
+pub proof fn stops_obey_marks(grid: Grid, piece: Equipment, entry: Stop, exit: Stop) {
+  about obeys_marks
+
+  require is_drawn(grid, piece)
+  require piece.stops.has(entry), entry.can_enter, piece.stops.has(exit), exit.can_leave
+
+  claim obeys_marks(grid, piece, entry, exit)
+}

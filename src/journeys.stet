@@ -1,4 +1,5 @@
 // Answers questions about getting from some areas to others, under a passenger's conditions.
+import ./as_drawn
 import ./conditions { Conditions }
 import ./search { Leg, Route }
 import ./station { Station }
@@ -38,6 +39,13 @@ pub fn find_route(station: Station, conditions: Conditions, journey: Journey) ->
   claim if result is some(route) and conditions.needs.step_free {
     every leg in route.legs {
       station.equipment[leg.equipment].kind is :elevator | :ramp | :gate | :passage
+    }
+  }
+
+  // Nobody is sent to a shaft where no door is drawn, or against an escalator or a gate's arrow.
+  claim if result is some(route) {
+    every leg in route.legs {
+      as_drawn.obeys_marks(station.drawing, station.equipment[leg.equipment], leg.entry, leg.exit)
     }
   }
 
