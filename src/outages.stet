@@ -2,7 +2,7 @@
 // keys would leave the real equipment open.
 import unicode
 import ./mistakes { Mistake }
-import ./station { Station }
+import ./station { Equipment, Station }
 
 // Why each piece of equipment is closed, by its tag. The reason is empty if nobody gave one.
 pub type Outages = Map<Text, Text>
@@ -13,9 +13,42 @@ pub UnknownEquipment is Shown {
   fn text(self) -> Text { "the station has no equipment called \"{@name}\"" }
 }
 
-// Closes everything in a list such as "A, escalator E1".
+// One of the names in a list such as "A, escalator E1" means this equipment.
+pub spec fn is_in_list(piece: Equipment, names: Str) -> Bool {
+  any part in names.split(',') { piece.is_called(unicode.trim(part)) }
+}
+
+// A line that isn't a comment lists this equipment before any colon.
+pub spec fn is_in_line(piece: Equipment, line: Str) -> Bool {
+  not line.is_blank() and not line.trim().starts_with("//") and is_in_list(piece, line.cut(':').0)
+}
+
+pub spec fn is_in_file(piece: Equipment, source: Str) -> Bool {
+  any line in source.lines() { is_in_line(piece, line) }
+}
+
+// Closes everything in a list of names.
 pub fn close(edit outages: Outages, station: Station, names: Str, reason: Str = "") {
-  for part in names.split(',') {
+  // All that's named is closed, nothing else is, and nothing is opened again.
+  claim if succeeds {
+    every piece in station.equipment {
+      outages.has(piece.tag) == ((old outages).has(piece.tag) or is_in_list(piece, names))
+    }
+  }
+
+  // The list is refused exactly when one of its names means nothing.
+  claim succeeds == every part in names.split(',') {
+    any piece in station.equipment { piece.is_called(unicode.trim(part)) }
+  }
+
+  parts = names.split(',').list()
+  for at, part in parts {
+    invariant every piece in station.equipment {
+      outages.has(piece.tag)
+        == ((old outages).has(piece.tag)
+          or any done in parts[..at] { piece.is_called(unicode.trim(done)) })
+    }
+
     name = unicode.trim(part)
     piece = station.find_equipment(name) else fail UnknownEquipment { name }
     edit known_reason = outages.get_or_insert(piece.tag, "")
@@ -25,7 +58,19 @@ pub fn close(edit outages: Outages, station: Station, names: Str, reason: Str = 
 
 // Each line of the file is a list of names, and then perhaps a colon and a reason.
 pub fn close_listed(edit outages: Outages, station: Station, source: Str) {
-  for row, line in source.lines() {
+  claim if succeeds {
+    every piece in station.equipment {
+      outages.has(piece.tag) == ((old outages).has(piece.tag) or is_in_file(piece, source))
+    }
+  }
+
+  lines = source.lines()
+  for row, line in lines {
+    invariant every piece in station.equipment {
+      outages.has(piece.tag)
+        == ((old outages).has(piece.tag) or any done in lines[..row] { is_in_line(piece, done) })
+    }
+
     mistakes.check_printable(row, line)
     if mistakes.is_blank_or_comment(line) { continue }
 

@@ -1,7 +1,7 @@
 // A station, as it's recovered from its sketches.
 import unicode
 import ./as_drawn
-import ./grid { Grid }
+import ./grid { Grid, is_tag }
 import ./measures { Slope, Width }
 import ./mistakes { Position }
 
@@ -37,10 +37,12 @@ pub data Stop {
   can_leave: Bool = true,
 }
 
+pub type Tag = Text where is_tag(it)
+
 // Anything that leads from one area to another.
 pub data Equipment {
   kind: Kind,
-  tag: Text,
+  tag: Tag,
   at: Position,
   stops: List<Stop>,
   // The floors that an elevator's shaft goes through without a door.
@@ -110,8 +112,19 @@ pub fn Station.places_that_are(self, role: Role) -> List<Place> {
   @places.filter(place => place.roles.has(role))
 }
 
-// Takes a tag such as "A", or a full name such as "elevator A".
+// The name is the equipment's tag, such as "A", or its full name, such as "elevator A".
+pub spec fn Equipment.is_called(self, name: [u8]) -> Bool {
+  opaque
+  @tag.equals_no_case_ascii(name)
+    or (@kind.name.bytes + [' '] + @tag.bytes).equals_no_case_ascii(name)
+}
+
 pub fn Station.find_equipment(self, name: Str) -> read Equipment? {
+  claim if result is some(found) { @equipment.has(found) and found.is_called(name) }
+  claim every piece in @equipment {
+    if piece.is_called(name) { result == piece }
+  }
+
   tag = name.cut_last(' ').1 else name
   piece = try @equipment.first_where(each => each.tag.equals_no_case_ascii(tag))
   if name == tag or piece.name().equals_no_case_ascii(name) { piece } else { none }
