@@ -3,6 +3,7 @@ import cli
 import io
 import system
 import ./conditions { Conditions, Needs }
+import ./journeys
 import ./measures { Slope, Width }
 import ./mistakes { Mistake }
 import ./outages { Outages }
@@ -76,16 +77,52 @@ fn find_end(station: Station, given: Text?) -> End {
   End.at(place)
 }
 
+spec fn has_closed_list(station: Station, closed: Outages, names: Str) -> Bool {
+  every piece in station.equipment {
+    if outages.is_in_list(piece, names) { closed.has(piece.tag) }
+  }
+}
+
+// The file has been read, and everything that it named is closed.
+spec fn has_closed_file(station: Station, closed: Outages, file: cli.File) -> Bool {
+  any io.read_text(path, _) returned source {
+    path == file.path() and every piece in station.equipment {
+      if outages.is_in_file(piece, source) { closed.has(piece.tag) }
+    }
+  }
+}
+
+spec fn has_closed_all(station: Station, closed: Outages, situation: Situation) -> Bool {
+  (every file in situation.outages { has_closed_file(station, closed, file) })
+    and every names in situation.closed { has_closed_list(station, closed, names) }
+}
+
+// The conditions have every need and every outage that the command line gave.
+spec fn is_heeded(station: Station, situation: Situation, conditions: Conditions) -> Bool {
+  conditions.needs.step_free == situation.step_free
+    and conditions.needs.avoids == situation.avoid
+    and conditions.needs.width == situation.width
+    and conditions.needs.steepest == situation.steepest
+    and has_closed_all(station, conditions.outages, situation)
+}
+
 fn load_outages(station: Station, situation: Situation) -> Outages {
+  claim if succeeds { has_closed_all(station, result, situation) }
+
   var closed = Outages()
-  for file in situation.outages {
+  for at, file in situation.outages {
+    invariant every done in situation.outages[..at] { has_closed_file(station, closed, done) }
+
     source = read_text(file)
     outages.close_listed(edit closed, station, source) catch mistake {
       fail refusal_for(file, mistake)
     }
   }
 
-  for names in situation.closed {
+  for at, names in situation.closed {
+    invariant every file in situation.outages { has_closed_file(station, closed, file) }
+    invariant every done in situation.closed[..at] { has_closed_list(station, closed, done) }
+
     outages.close(edit closed, station, names) catch e { fail Refusal { message: "--closed: {e}" } }
   }
 
@@ -104,6 +141,12 @@ fn load_conditions(station: Station, situation: Situation) -> Conditions {
 }
 
 fn run(command: Command) -> Report {
+  // No route is looked for without all the needs and outages that were given.
+  claim before journeys.find_route(station, conditions, _) {
+    command is :route(_, _, situation) | :platforms(_, situation)
+      and is_heeded(station, situation, conditions)
+  }
+
   match command {
     :route(file, ends, situation) => {
       station = load_station(file)
