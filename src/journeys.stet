@@ -126,8 +126,25 @@ fn is_cut_off_without(
   search.shortest_route(station, usable, journey.starts, journey.goals) is none
 }
 
+pub spec fn can_reach(
+  station: Station,
+  conditions: Conditions,
+  starts: [Size],
+  area: Size,
+) -> Bool {
+  any route: Route {
+    search.leads(station, starts, [area], route)
+      and every leg in route.legs { conditions.is_suitable(station.equipment[leg.equipment]) }
+  }
+}
+
 // A flag for each area, which is set if the passenger can get there from the journey's starts.
 pub fn reachable_areas(station: Station, conditions: Conditions, journey: Journey) -> List<Bool> {
+  claim result.size == station.areas.size
+  claim every area, is_reached in result {
+    is_reached == can_reach(station, conditions, journey.starts, area)
+  }
+
   search.reachable_areas(station, usable_equipment(station, conditions), journey.starts)
 }
 

@@ -46,6 +46,10 @@ pub spec fn is_route(
   leads(station, starts, goals, route) and every leg in route.legs { is_usable(usable, leg) }
 }
 
+pub spec fn has_route_to(station: Station, usable: [Bool], starts: [Size], area: Size) -> Bool {
+  any route: Route { is_route(station, usable, starts, [area], route) }
+}
+
 data Search { station: read Station, usable: [Bool], starts: [Size] }
 
 // How an area was first reached. A start has no last leg.
@@ -78,12 +82,27 @@ pub fn shortest_route(station: Station, usable: [Bool], starts: [Size], goals: [
 
 // A flag for each area, which is set if a route leads there.
 pub fn reachable_areas(station: Station, usable: [Bool], starts: [Size]) -> List<Bool> {
-  Search { station, usable, starts }.explore().map(visit => visit is not none)
+  claim result.size == station.areas.size
+  claim every area, is_reached in result {
+    is_reached == has_route_to(station, usable, starts, area)
+  }
+
+  search = Search { station, usable, starts }
+  visits = search.explore()
+  prove every area, visit in visits {
+    (visit is not none) == has_route_to(station, usable, starts, area)
+  } by {
+    visits_are_where_routes_lead(search, visits, area)
+  }
+
+  visits.map(visit => visit is not none)
 }
 
 fn Search.explore(self) -> List<Visit?> {
   claim @is_traceable(result)
   claim @is_complete(result)
+  claim result.size == @station.areas.size
+  claim every area: Size { depth(result, area) < result.size }
 
   var visits = List<Visit?>.filled(@station.areas.size, none)
   for start in @starts { visits[start] = Visit { leg_count: 0, last_leg: none } }
@@ -93,6 +112,10 @@ fn Search.explore(self) -> List<Visit?> {
     invariant every area: Size {
       if 0 <= depth(visits, area) < leg_count { @is_expanded(visits, area) }
     }
+
+    // Each round finds a new area, so no route has more legs than the station has areas.
+    invariant frontier.is_empty() or leg_count < visits.count(visit => visit is not none)
+    invariant every area: Size { depth(visits, area) < visits.size }
 
     frontier = @advance(edit visits, frontier, leg_count)
     leg_count += 1
@@ -114,6 +137,9 @@ fn Search.advance(
   claim is_frontier(visits, result, leg_count + 1)
   claim grows(old visits, visits, leg_count + 1)
   claim every area in frontier { @is_expanded(visits, area) }
+  claim visits.size == old visits.size
+  claim visits.count(visit => visit is not none)
+    == (old visits).count(visit => visit is not none) + result.size
 
   var next = List<Size>()
   for at, area in frontier {

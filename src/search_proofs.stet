@@ -77,3 +77,40 @@ proof fn no_route_is_missed(
     prove search.is_expanded(visits, route.legs[count - 1].entry.area)
   }
 }
+
+// The route that the visits record, from a start to this area.
+spec fn Search.traced_route(self, visits: [Visit?], area: Size) -> Route {
+  require @is_traceable(visits), 0 <= depth(visits, area) < @station.areas.size
+  claim is_route(@station, @usable, @starts, [area], result)
+  claim result.legs.size == depth(visits, area)
+  decreases depth(visits, area)
+
+  leg = visits[area]?.last_leg else return Route { start: area, legs: [] }
+  before = @traced_route(visits, leg.entry.area)
+  Route { start: before.start, legs: before.legs + [leg] }
+}
+
+proof fn visits_are_where_routes_lead(search: Search, visits: [Visit?], area: Size) {
+  require search.is_traceable(visits), search.is_complete(visits)
+  require depth(visits, area) < search.station.areas.size
+  claim (depth(visits, area) >= 0)
+    == has_route_to(search.station, search.usable, search.starts, area)
+
+  if depth(visits, area) >= 0 {
+    prove is_route(
+      search.station,
+      search.usable,
+      search.starts,
+      [area],
+      search.traced_route(visits, area),
+    )
+  } else {
+    prove every route: Route {
+      if is_route(search.station, search.usable, search.starts, [area], route) {
+        depth(visits, area) >= 0
+      }
+    } by {
+      no_route_is_missed(search, [area], visits, route, route.legs.size)
+    }
+  }
+}
