@@ -348,3 +348,15 @@ pub proof fn stops_obey_marks(grid: Grid, piece: Equipment, entry: Stop, exit: S
 
   claim obeys_marks(grid, piece, entry, exit)
 }
+
+// Equipment either goes every way, or has one way in and one way out.
+pub proof fn stops_pair_up(grid: Grid, piece: Equipment) {
+  require is_drawn(grid, piece)
+  claim every here in piece.stops {
+    every there in piece.stops {
+      if here != there {
+        here.can_enter == there.can_leave and (here.can_enter or there.can_enter)
+      }
+    }
+  }
+}

@@ -30,6 +30,9 @@ table has_steps(kind: Kind) -> Bool {
 
 // Returns every reason, so that nobody mends one and then meets the next.
 pub fn Conditions.barriers(self, piece: Equipment) -> List<Barrier> {
+  claim every barrier: Barrier { result.has(barrier) == @is_reason(piece, barrier) }
+  claim result.is_empty() == @is_suitable(piece)
+
   var barriers = List<Barrier>()
   if @needs.step_free and has_steps(piece.kind) { barriers.push(:has_steps) }
   if @needs.avoids.has(piece.kind) { barriers.push(:avoided) }
@@ -83,4 +86,23 @@ pub spec fn Conditions.is_suitable(self, piece: Equipment) -> Bool {
     and not @needs.avoids.has(piece.kind)
     and is_wide_enough
     and is_gentle_enough
+}
+
+// The barrier is true of this equipment, and matters to this passenger.
+pub spec fn Conditions.is_reason(self, piece: Equipment, barrier: Barrier) -> Bool {
+  match barrier {
+    :has_steps => @needs.step_free and piece.kind is :stairs | :escalator
+    :avoided => @needs.avoids.has(piece.kind)
+    :too_narrow(width) =>
+      piece.width == width and @needs.width is some(needed) and width.cm < needed.cm
+    :unknown_width =>
+      piece.width is none and @needs.width is not none and piece.kind is :gate | :elevator
+    :too_steep(slope) => piece.kind == :ramp
+      and piece.slope == slope
+      and @needs.steepest is some(steepest)
+      and slope.run < steepest.run
+    :unknown_slope => piece.kind == :ramp and piece.slope is none and @needs.steepest is not none
+    :closed(reason) => @outages.get(piece.tag) == reason
+    :wrong_way => false
+  }
 }

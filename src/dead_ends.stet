@@ -1,6 +1,8 @@
 // Works out where access ends on a journey that has no route, and what blocks it.
-import graph
+import ./as_drawn
 import ./conditions { Barrier, Conditions }
+import ./journeys { Journey }
+import ./search { Leg }
 import ./station { Equipment, Station }
 
 // A piece of equipment that would lead from a reachable area toward a goal, and why it doesn't.
@@ -8,21 +10,78 @@ pub data Block { equipment: Size, leads_to: List<Size>, barriers: List<Barrier> 
 
 pub data DeadEnd { area: Size, blocks: List<Block> }
 
+pub spec fn serves(piece: Equipment, area: Size) -> Bool {
+  any stop in piece.stops { stop.area == area }
+}
+
+pub spec fn runs(piece: Equipment, from: Size, to: Size) -> Bool {
+  (any entry in piece.stops { entry.area == from and entry.can_enter })
+    and any exit in piece.stops { exit.area == to and exit.can_leave }
+}
+
+// The block's equipment joins this area to the others, and has exactly the reasons that are true.
+pub spec fn is_true_block(
+  station: Station,
+  conditions: Conditions,
+  area: Size,
+  block: Block,
+) -> Bool {
+  opaque
+  piece = station.equipment.get(block.equipment) else return false
+  serves(piece, area)
+    and not block.leads_to.is_empty()
+    and (every other in block.leads_to {
+      if block.barriers.has(:wrong_way) {
+        runs(piece, other, area) and not runs(piece, area, other)
+      } else {
+        runs(piece, area, other)
+      }
+    })
+    and every barrier: Barrier {
+      barrier == :wrong_way or block.barriers.has(barrier) == conditions.is_reason(piece, barrier)
+    }
+}
+
+// The block has a reason, and stands before areas that can't be reached in any other way.
+pub spec fn is_in_the_way(is_reached: [Bool], block: Block) -> Bool {
+  not block.barriers.is_empty() and every other in block.leads_to { is_reached.get(other) != true }
+}
+
+pub spec fn is_true_dead_end(
+  station: Station,
+  conditions: Conditions,
+  is_reached: [Bool],
+  end: DeadEnd,
+) -> Bool {
+  is_reached.get(end.area) == true and not end.blocks.is_empty() and every block in end.blocks {
+    is_true_block(station, conditions, end.area, block) and is_in_the_way(is_reached, block)
+  }
+}
+
 // Leaves out what only leads to a side room, or around to somewhere that's reachable anyway. So
 // there are none if the sketches don't join the journey's ends at all.
 pub fn find(
   station: Station,
   conditions: Conditions,
+  journey: Journey,
   is_reached: [Bool],
-  goals: [Size],
 ) -> List<DeadEnd> {
-  beyond = areas_beyond(station, is_reached, goals)
+  proved require journeys.has_no_route(station, conditions, journey)
+  proved require journeys.are_reachable(station, conditions, journey.starts, is_reached)
+
+  // Access ends somewhere that the passenger can reach, and what's said to block it really does.
+  claim every end in result { is_true_dead_end(station, conditions, is_reached, end) }
+
+  beyond = areas_beyond(station, is_reached, journey.goals)
+  prove every other in beyond { is_reached.get(other) != true }
+
   var dead_ends = List<DeadEnd>()
   for area in 0..station.areas.size {
+    invariant every end in dead_ends { is_true_dead_end(station, conditions, is_reached, end) }
+
     if not is_reached[area] { continue }
 
-    blocks =
-      station.nearby[area].filter_map(index => block_at(station, conditions, beyond, area, index))
+    blocks = blocks_at(station, conditions, is_reached, beyond, area)
     if not blocks.is_empty() { dead_ends.push(DeadEnd { area, blocks }) }
   }
 
@@ -31,28 +90,90 @@ pub fn find(
 
 // The unreached areas that are joined to a goal by any equipment, usable or not.
 fn areas_beyond(station: Station, is_reached: [Bool], goals: [Size]) -> Set<Size> {
-  graph.reachable(goals, area => {
-    neighbors = station.nearby[area].flat_map(index => areas_served(station.equipment[index]))
-    neighbors.filter(neighbor => not is_reached[neighbor])
-  })
+  claim every area in result { is_reached.get(area) != true or goals.has(area) }
+
+  var beyond = Set.of(goals), pending: List<Size> = copy goals
+  while pending.pop() is some(area) {
+    for neighbor in neighbors_of(station, area) {
+      if not is_reached[neighbor] and not beyond.has(neighbor) {
+        beyond.add(neighbor)
+        pending.push(neighbor)
+      }
+    }
+  }
+
+  beyond
+}
+
+fn neighbors_of(station: Station, area: Size) -> List<Size> {
+  station.nearby[area].flat_map(index => areas_served(station.equipment[index]))
 }
 
 fn areas_served(piece: Equipment) -> List<Size> {
+  claim every area: Size { result.has(area) == serves(piece, area) }
+
   var areas = piece.stops.map(stop => stop.area)
   areas.dedup()
   areas
 }
 
+fn blocks_at(
+  station: Station,
+  conditions: Conditions,
+  is_reached: [Bool],
+  beyond: Set<Size>,
+  area: Size,
+) -> List<Block> {
+  proved require journeys.has_no_way_on(station, conditions, is_reached)
+  proved require is_reached.get(area) == true,
+    every other in beyond { is_reached.get(other) != true }
+  claim every block in result {
+    is_true_block(station, conditions, area, block) and is_in_the_way(is_reached, block)
+  }
+
+  var blocks = List<Block>()
+  for index in station.nearby[area] {
+    invariant every block in blocks {
+      is_true_block(station, conditions, area, block) and is_in_the_way(is_reached, block)
+    }
+
+    if block_at(station, conditions, is_reached, beyond, area, index) is some(block) {
+      blocks.push(block)
+    }
+  }
+
+  blocks
+}
+
 fn block_at(
   station: Station,
   conditions: Conditions,
+  is_reached: [Bool],
   beyond: Set<Size>,
   area: Size,
   index: Size,
 ) -> Block? {
+  proved require journeys.has_no_way_on(station, conditions, is_reached)
+  proved require is_reached.get(area) == true,
+    every other in beyond { is_reached.get(other) != true }
+  proved require index < station.equipment.size and serves(station.equipment[index], area)
+  claim if result is some(block) {
+    is_true_block(station, conditions, area, block) and is_in_the_way(is_reached, block)
+  }
+
   piece = station.equipment[index]
   leads_to = areas_served(piece).filter(served => beyond.has(served))
   if leads_to.is_empty() { return none }
+
+  proof as_drawn.stops_pair_up(station.drawing, piece)
+  prove every entry in piece.stops {
+    every exit in piece.stops {
+      if entry.area == area and beyond.has(exit.area) and entry.can_enter {
+        search.is_leg(station, Leg { equipment: index, entry, exit })
+          and not conditions.is_suitable(piece)
+      }
+    }
+  }
 
   var barriers = conditions.barriers(piece)
   if not piece.stops.any(stop => stop.area == area and stop.can_enter) { barriers.push(:wrong_way) }

@@ -5,8 +5,10 @@ import ./journeys { Journey }
 import ./station { Station }
 
 pub fn explain(station: Station, conditions: Conditions, journey: Journey) -> List<Text> {
+  proved require journeys.has_no_route(station, conditions, journey)
+
   is_reached = journeys.reachable_areas(station, conditions, journey)
-  found = dead_ends.find(station, conditions, is_reached, journey.goals)
+  found = dead_ends.find(station, conditions, journey, is_reached)
   var lines = found.flat_map(dead_end => describe_dead_end(station, dead_end))
   if found.is_empty() {
     lines.push("Access ends because nothing in the sketches leads on from:")

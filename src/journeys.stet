@@ -138,12 +138,38 @@ pub spec fn can_reach(
   }
 }
 
+// Nothing that the passenger can use leads from a flagged area to one that isn't.
+pub spec fn has_no_way_on(station: Station, conditions: Conditions, flags: [Bool]) -> Bool {
+  every leg: Leg {
+    if search.is_leg(station, leg)
+        and conditions.is_suitable(station.equipment[leg.equipment])
+        and flags.get(leg.entry.area) == true {
+      flags.get(leg.exit.area) == true
+    }
+  }
+}
+
+pub spec fn are_reachable(
+  station: Station,
+  conditions: Conditions,
+  starts: [Size],
+  flags: [Bool],
+) -> Bool {
+  flags.size == station.areas.size
+    and (every area, is_reached in flags {
+      is_reached == can_reach(station, conditions, starts, area)
+    })
+    and (every start in starts { flags.get(start) == true })
+    and has_no_way_on(station, conditions, flags)
+}
+
+pub spec fn has_no_route(station: Station, conditions: Conditions, journey: Journey) -> Bool {
+  every route: Route { not will_do(station, conditions, journey, route) }
+}
+
 // A flag for each area, which is set if the passenger can get there from the journey's starts.
 pub fn reachable_areas(station: Station, conditions: Conditions, journey: Journey) -> List<Bool> {
-  claim result.size == station.areas.size
-  claim every area, is_reached in result {
-    is_reached == can_reach(station, conditions, journey.starts, area)
-  }
+  claim are_reachable(station, conditions, journey.starts, result)
 
   search.reachable_areas(station, usable_equipment(station, conditions), journey.starts)
 }

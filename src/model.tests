@@ -228,7 +228,7 @@ fn compare(station: Station, conditions: Conditions, moves: [Move], from: Str, t
   route = found else {
     beyond = distances(moves, to, move => not reached.has(move.to))
     is_reached = journeys.reachable_areas(station, conditions, journey)
-    ends = dead_ends.find(station, conditions, is_reached, journey.goals)
+    ends = dead_ends.find(station, conditions, journey, is_reached)
     blocks = ends.flat_map(end => end.blocks)
     expect ends.all(end => reached.has(station.areas[end.area].place_names.first() else from))
     expect blocks.all(block => not block.barriers.is_empty())

@@ -87,6 +87,13 @@ pub fn reachable_areas(station: Station, usable: [Bool], starts: [Size]) -> List
     is_reached == has_route_to(station, usable, starts, area)
   }
 
+  claim every start in starts { result.get(start) == true }
+  claim every leg: Leg {
+    if is_leg(station, leg) and is_usable(usable, leg) and result.get(leg.entry.area) == true {
+      result.get(leg.exit.area) == true
+    }
+  }
+
   search = Search { station, usable, starts }
   visits = search.explore()
   prove every area, visit in visits {

@@ -68,10 +68,19 @@ pub type Station {
   claim as_drawn.is_faithful(@drawing, @equipment)
   claim @nearby.size == @areas.size
   claim every index, piece in @equipment { is_indexed(@nearby, index, piece.stops) }
+  claim lists_only_what_stops(@nearby, @equipment)
 
 pub spec fn is_indexed(nearby: [List<Size>], index: Int, stops: [Stop]) -> Bool {
   every stop in stops {
     stop.area < nearby.size and any listed in nearby[stop.area] { listed == index }
+  }
+}
+
+pub spec fn lists_only_what_stops(nearby: [List<Size>], equipment: [Equipment]) -> Bool {
+  every area, listed in nearby {
+    every index in listed {
+      index < equipment.size and any stop in equipment[index].stops { stop.area == area }
+    }
   }
 }
 
@@ -92,6 +101,7 @@ pub fn Station.new(
 fn index_by_area(equipment: [Equipment], area_count: Size) -> List<List<Size>> {
   claim result.size == area_count
   claim every index, piece in equipment { is_indexed(result, index, piece.stops) }
+  claim lists_only_what_stops(result, equipment)
 
   var nearby = List.filled(area_count, List<Size>())
   for index, piece in equipment {
