@@ -2,8 +2,10 @@
 import ./as_drawn
 import ./conditions { Barrier, Conditions }
 import ./journeys { Journey }
-import ./search { Leg }
+import ./search { Leg, Route }
 import ./station { Equipment, Station }
+
+part dead_ends_proofs
 
 // A piece of equipment that would lead from a reachable area toward a goal, and why it doesn't.
 pub data Block { equipment: Size, leads_to: List<Size>, barriers: List<Barrier> }
@@ -58,6 +60,17 @@ pub spec fn is_true_dead_end(
   }
 }
 
+// One of the blocks is this leg's equipment, and names the area that the leg goes to.
+pub spec fn is_among(blocks: [Block], leg: Leg) -> Bool {
+  any block in blocks {
+    block.equipment == leg.equipment and block.leads_to.has(leg.exit.area)
+  }
+}
+
+pub spec fn is_listed(dead_ends: [DeadEnd], leg: Leg) -> Bool {
+  any end in dead_ends { end.area == leg.entry.area and is_among(end.blocks, leg) }
+}
+
 // Leaves out what only leads to a side room, or around to somewhere that's reachable anyway. So
 // there are none if the sketches don't join the journey's ends at all.
 pub fn find(
@@ -72,17 +85,38 @@ pub fn find(
   // Access ends somewhere that the passenger can reach, and what's said to block it really does.
   claim every end in result { is_true_dead_end(station, conditions, is_reached, end) }
 
+  // Nothing is left out: any route that someone else could take, or that could be taken on a day
+  // with no outages, meets one of the blocks.
+  claim every route: Route {
+    if search.leads(station, journey.starts, journey.goals, route) {
+      any leg in route.legs { is_listed(result, leg) }
+    }
+  }
+
   beyond = areas_beyond(station, is_reached, journey.goals)
   prove every other in beyond { is_reached.get(other) != true }
 
   var dead_ends = List<DeadEnd>()
   for area in 0..station.areas.size {
     invariant every end in dead_ends { is_true_dead_end(station, conditions, is_reached, end) }
+    invariant every leg: Leg {
+      if is_way_beyond(station, is_reached, beyond, leg) and leg.entry.area < area {
+        is_listed(dead_ends, leg)
+      }
+    }
 
     if not is_reached[area] { continue }
 
     blocks = blocks_at(station, conditions, is_reached, beyond, area)
     if not blocks.is_empty() { dead_ends.push(DeadEnd { area, blocks }) }
+  }
+
+  prove every route: Route {
+    if search.leads(station, journey.starts, journey.goals, route) {
+      any leg in route.legs { is_way_beyond(station, is_reached, beyond, leg) }
+    }
+  } by {
+    route_goes_beyond(station, journey, is_reached, beyond, route, route.legs.size)
   }
 
   dead_ends
@@ -91,10 +125,23 @@ pub fn find(
 // The unreached areas that are joined to a goal by any equipment, usable or not.
 fn areas_beyond(station: Station, is_reached: [Bool], goals: [Size]) -> Set<Size> {
   claim every area in result { is_reached.get(area) != true or goals.has(area) }
+  claim every goal in goals { result.has(goal) }
+  claim every area in result { has_neighbors(station, is_reached, result, area) }
 
   var beyond = Set.of(goals), pending: List<Size> = copy goals
   while pending.pop() is some(area) {
-    for neighbor in neighbors_of(station, area) {
+    invariant every done in beyond {
+      pending.has(done) or has_neighbors(station, is_reached, beyond, done)
+    }
+
+    neighbors = neighbors_of(station, area)
+    for at, neighbor in neighbors {
+      invariant every done in beyond {
+        done == area or pending.has(done) or has_neighbors(station, is_reached, beyond, done)
+      }
+
+      invariant every done in neighbors[..at] { is_reached.get(done) == true or beyond.has(done) }
+
       if not is_reached[neighbor] and not beyond.has(neighbor) {
         beyond.add(neighbor)
         pending.push(neighbor)
@@ -106,6 +153,10 @@ fn areas_beyond(station: Station, is_reached: [Bool], goals: [Size]) -> Set<Size
 }
 
 fn neighbors_of(station: Station, area: Size) -> List<Size> {
+  claim every leg: Leg {
+    if search.is_leg(station, leg) and leg.exit.area == area { result.has(leg.entry.area) }
+  }
+
   station.nearby[area].flat_map(index => areas_served(station.equipment[index]))
 }
 
@@ -131,8 +182,21 @@ fn blocks_at(
     is_true_block(station, conditions, area, block) and is_in_the_way(is_reached, block)
   }
 
+  claim every leg: Leg {
+    if is_way_beyond(station, is_reached, beyond, leg) and leg.entry.area == area {
+      is_among(result, leg)
+    }
+  }
+
   var blocks = List<Block>()
-  for index in station.nearby[area] {
+  nearby = station.nearby[area]
+  for at, index in nearby {
+    invariant every leg: Leg {
+      if is_way_beyond(station, is_reached, beyond, leg) and nearby[..at].has(leg.equipment) {
+        is_among(blocks, leg)
+      }
+    }
+
     invariant every block in blocks {
       is_true_block(station, conditions, area, block) and is_in_the_way(is_reached, block)
     }
@@ -159,6 +223,12 @@ fn block_at(
   proved require index < station.equipment.size and serves(station.equipment[index], area)
   claim if result is some(block) {
     is_true_block(station, conditions, area, block) and is_in_the_way(is_reached, block)
+  }
+
+  claim every stop in station.equipment[index].stops {
+    if beyond.has(stop.area) {
+      result is some(block) and block.equipment == index and block.leads_to.has(stop.area)
+    }
   }
 
   piece = station.equipment[index]
