@@ -1,22 +1,118 @@
 // Puts a route into words.
+import ./as_drawn
 import ./search { Leg, Route }
-import ./station { Place, Station }
+import ./station { Place, Sketch, Station, Stop }
+
+spec fn sketch_at(station: Station, area: Size) -> Sketch? {
+  station.sketches.get((try station.areas.get(area)).sketch)
+}
+
+// The words name the side of the page that `to_column` lies on, as this area's sketch calls it.
+spec fn heading(station: Station, area: Size, from_column: Size, to_column: Size) -> [u8] {
+  if to_column == from_column { return "Go to " }
+
+  sketch = sketch_at(station, area) else return []
+  if to_column > from_column { "Go {sketch.right} to " } else { "Go {sketch.left} to " }
+}
+
+// A floor that's higher on the page is up.
+spec fn climb(station: Station, leg: Leg) -> [u8] {
+  area = station.areas.get(leg.exit.area) else return []
+  if leg.exit.at.row < leg.entry.at.row { "up to {area.floor}" } else { "down to {area.floor}" }
+}
+
+spec fn is_left_door(station: Station, stop: Stop) -> Bool {
+  as_drawn.mark_at(station.drawing, stop.at.row, stop.at.column) == :left_door
+}
+
+// The doors are the ones that are drawn where the passenger gets on and off.
+spec fn ride(station: Station, leg: Leg) -> [u8] {
+  sketch = sketch_at(station, leg.entry.area) else return []
+  entry = if is_left_door(station, leg.entry) { sketch.left } else { sketch.right }
+  exit = if is_left_door(station, leg.entry) == is_left_door(station, leg.exit) {
+    "same"
+  } else {
+    "opposite"
+  }
+
+  move = if leg.entry.at.row == leg.exit.at.row {
+    "stay on this floor".bytes
+  } else {
+    "ride ".bytes + climb(station, leg)
+  }
+
+  "Enter by its {entry} door, ".bytes + move + ", and leave by the {exit} door.".bytes
+}
+
+spec fn tells_how(station: Station, leg: Leg, words: [u8]) -> Bool {
+  opaque
+  piece = station.equipment.get(leg.equipment) else return false
+  match piece.kind {
+    :elevator => words.ends_with(ride(station, leg))
+    :stairs | :escalator | :ramp => words.ends_with(climb(station, leg) + ['.'])
+    :gate | :passage => true
+  }
+}
+
+spec fn tells_leg(station: Station, column: Size, leg: Leg, step: [u8]) -> Bool {
+  opaque
+  piece = station.equipment.get(leg.equipment) else return false
+  step.starts_with(
+    heading(station, leg.entry.area, column, leg.entry.at.column)
+      + "{piece.kind.name} {piece.tag}. ".bytes
+  ) and tells_how(station, leg, step)
+}
+
+// Where the passenger is standing after `count` legs.
+spec fn column_after(route: Route, from: Place, count: Size) -> Size {
+  if 0 < count <= route.legs.size { route.legs[count - 1].exit.at.column } else { from.column }
+}
 
 // `from` and `to` are in the areas where the route starts and ends.
 pub fn describe(station: Station, route: Route, from: Place, to: Place) -> Text {
+  proved require every leg in route.legs { search.is_leg(station, leg) }
+
+  var text = ""
+  for index, step in list_steps(station, route, from, to) { text.add("{index + 1}. {step}\n") }
+  text
+}
+
+fn list_steps(station: Station, route: Route, from: Place, to: Place) -> List<Text> {
+  proved require every leg in route.legs { search.is_leg(station, leg) }
+
+  // Each leg has a step, with the heading from where the last one let the passenger off, the
+  // equipment, up or down, and the doors. The last step heads for the goal.
+  claim result.size == route.legs.size + 2
+  claim every index, leg in route.legs {
+    tells_leg(station, column_after(route, from, index), leg, result[index + 1])
+  }
+
+  claim result[result.size - 1]
+    == heading(station, to.area, column_after(route, from, route.legs.size), to.column)
+      + "{to.name}.".bytes
+
   var steps: List<Text> = ["Start at {from.name} ({station.areas[from.area].floor})."]
   var column = from.column
-  for leg in route.legs {
-    walk = walk_to(station, leg.entry.area, column, leg.entry.at.column)
-    steps.push("{walk} {station.equipment[leg.equipment].name()}. {how_to_use(station, leg)}")
+  for at, leg in route.legs {
+    invariant steps.size == at + 1 and column == column_after(route, from, at)
+    invariant every index, done in route.legs[..at] {
+      tells_leg(station, column_after(route, from, index), done, steps[index + 1])
+    }
+
+    steps.push(describe_leg(station, column, leg))
     column = leg.exit.at.column
   }
 
   steps.push("{walk_to(station, to.area, column, to.column)} {to.name}.")
+  steps
+}
 
-  var text = ""
-  for index, step in steps { text.add("{index + 1}. {step}\n") }
-  text
+fn describe_leg(station: Station, column: Size, leg: Leg) -> Text {
+  proved require search.is_leg(station, leg)
+  claim tells_leg(station, column, leg, result)
+
+  walk = walk_to(station, leg.entry.area, column, leg.entry.at.column)
+  "{walk} {station.equipment[leg.equipment].name()}. {how_to_use(station, leg)}"
 }
 
 fn walk_to(station: Station, area: Size, from_column: Size, to_column: Size) -> Text {
@@ -27,6 +123,9 @@ fn walk_to(station: Station, area: Size, from_column: Size, to_column: Size) -> 
 }
 
 fn how_to_use(station: Station, leg: Leg) -> Text {
+  proved require search.is_leg(station, leg)
+  claim tells_how(station, leg, result)
+
   match station.equipment[leg.equipment].kind {
     :elevator => how_to_ride(station, leg)
     :ramp => "Follow it {change_of_floor(station, leg)}."
