@@ -61,6 +61,8 @@ pub type Fixtures = List<Fixture> where it.size <= 8
 
 pub data Piece { slot: Size, kind: Kind, tag: Text, state: State }
 
+pub fn Piece.name(self) -> Text { "{@kind.name} {@tag}" }
+
 pub data Spot { floor: Int, slot: Int }
 
 pub fn Spot.name(self) -> Text { "{@floor}.{@slot}" }

@@ -1,10 +1,12 @@
 // Compares what the program makes of each generated drawing with the plain model in moves.tests.
+import ./answers { Model }
 import ./conditions { Conditions, Needs }
 import ./dead_ends
+import ./explanations
 import ./generated { Fixture, Fixtures, Floor, Spot }
 import ./journeys { Journey }
 import ./measures { Slope, Width }
-import ./moves { Move, Passenger, all_moves, distances, tags_of }
+import ./moves { Passenger, distances, tags_of }
 import ./outages { Outages }
 import ./reader
 import ./station { Station }
@@ -29,11 +31,12 @@ fn tags_at(station: Station, indexes: [Size]) -> Set<Text> {
   Set.of(indexes.map(index => station.equipment[index].tag))
 }
 
-fn compare(station: Station, conditions: Conditions, moves: [Move], from: Spot, to: Spot) {
+fn compare(station: Station, conditions: Conditions, model: Model, from: Spot, to: Spot) {
+  moves = model.moves
   start = station.find_place(from.name()) else panic("every spot is drawn")
   goal = station.find_place(to.name()) else panic("every spot is drawn")
   journey = Journey { starts: [start.area], goals: [goal.area] }
-  reached = distances(moves, [from], move => move.is_possible)
+  reached = distances(moves, [from], move => move.is_possible())
   found = journeys.find_route(station, conditions, journey)
   expect found.map(route => Int(route.legs.size)) == reached.get(to)
 
@@ -48,6 +51,8 @@ fn compare(station: Station, conditions: Conditions, moves: [Move], from: Spot, 
     expect blocks.all(block => not block.barriers.is_empty())
     expect tags_at(station, blocks.map(block => block.equipment))
       == tags_of(moves, move => reached.has(move.from) and beyond.has(move.to))
+    expect answers.flattened(explanations.explain(station, conditions, journey))
+      == model.explanation([from], [to])
     return
   }
 
@@ -55,7 +60,7 @@ fn compare(station: Station, conditions: Conditions, moves: [Move], from: Spot, 
   for index, leg in route.legs {
     expect leg.entry.area == route.area_after(index)
     expect moves.any(
-      move => move.is_possible
+      move => move.is_possible()
         and move.tag() == station.equipment[leg.equipment].tag
         and station.areas[leg.entry.area].place_names.has(move.from.name())
         and station.areas[leg.exit.area].place_names.has(move.to.name())
@@ -64,7 +69,7 @@ fn compare(station: Station, conditions: Conditions, moves: [Move], from: Spot, 
 
   elevators = tags_of(moves, move => move.piece?.kind == :elevator).keys()
   vital = elevators.filter(
-    tag => not distances(moves, [from], move => move.is_possible and move.tag() != tag).has(to)
+    tag => not distances(moves, [from], move => move.is_possible() and move.tag() != tag).has(to)
   )
   expect tags_at(station, journeys.vital_elevators(station, conditions, journey, route))
     == Set.of(vital)
@@ -78,9 +83,9 @@ test "routes, risks and dead ends match the model" (
   fixtures = generated.valid_fixtures(drawn)
   station = reader.read_station(generated.draw(fixtures))
   conditions = conditions_for(fixtures, passenger)
-  moves = all_moves(fixtures, passenger)
+  model = Model(fixtures, passenger)
   for spot in generated.all_spots(fixtures) {
-    compare(station, conditions, moves, Spot { floor, slot: 0 }, spot)
-    compare(station, conditions, moves, spot, Spot { floor, slot: 0 })
+    compare(station, conditions, model, Spot { floor, slot: 0 }, spot)
+    compare(station, conditions, model, spot, Spot { floor, slot: 0 })
   }
 }

@@ -5,19 +5,34 @@ import ./station { Kind }
 
 pub data Passenger { step_free: Bool, avoids: Kind?, width: Measurement?, steepest: Measurement? }
 
-// It has no piece if it's only a walk.
-pub data Move { from: Spot, to: Spot, piece: Piece?, is_possible: Bool }
+// It has no piece if it's only a walk. `reasons` says why it can't be made, in the program's words.
+pub data Move { from: Spot, to: Spot, piece: Piece?, reasons: List<Text> = [] }
 
 pub fn Move.tag(self) -> Text? { @piece?.tag }
 
-fn suits(passenger: Passenger, piece: Piece) -> Bool {
+pub fn Move.is_possible(self) -> Bool { @reasons.is_empty() }
+
+fn reasons_against(passenger: Passenger, piece: Piece, goes_this_way: Bool) -> List<Text> {
   (kind, state) = (piece.kind, piece.state)
-  if state.is_closed or passenger.avoids == kind { return false }
-  if passenger.step_free and (kind == :stairs or kind == :escalator) { return false }
-  if kind == :ramp and (state.slope else 0) < (passenger.steepest else 0) { return false }
+  var reasons = List<Text>()
+  if passenger.step_free and (kind == :stairs or kind == :escalator) {
+    reasons.push("not step-free")
+  }
+
+  if passenger.avoids == kind { reasons.push("to be avoided") }
 
   unmeasured = if kind == :gate or kind == :elevator { 0 } else { 3 }
-  (state.width else unmeasured) >= (passenger.width else 0)
+  if (state.width else unmeasured) < (passenger.width else 0) {
+    reasons.push(state.width.map(cm => "only {cm}cm wide") else "no width is recorded")
+  }
+
+  if kind == :ramp and (state.slope else 0) < (passenger.steepest else 0) {
+    reasons.push(state.slope.map(run => "too steep at 1:{run}") else "no slope is recorded")
+  }
+
+  if state.is_closed { reasons.push("closed") }
+  if not goes_this_way { reasons.push("only goes the other way") }
+  reasons
 }
 
 fn can_walk_past(shape: Shape, floor: Int) -> Bool {
@@ -73,14 +88,14 @@ pub fn all_moves(fixtures: [Fixture], passenger: Passenger) -> List<Move> {
       if not can_walk_past(fixture.shape, floor) { continue }
 
       (left, right) = (Spot { floor, slot }, Spot { floor, slot: slot + 1 })
-      moves.push(Move { from: left, to: right, piece: none, is_possible: true })
-      moves.push(Move { from: right, to: left, piece: none, is_possible: true })
+      moves.push(Move { from: left, to: right, piece: none })
+      moves.push(Move { from: right, to: left, piece: none })
     }
   }
 
   for piece in generated.all_pieces(fixtures) {
     for (from, to, goes) in crossings(fixtures[piece.slot].shape, piece) {
-      moves.push(Move { from, to, piece, is_possible: goes and suits(passenger, piece) })
+      moves.push(Move { from, to, piece, reasons: reasons_against(passenger, piece, goes) })
     }
   }
 

@@ -1,0 +1,77 @@
+// What the program should say about a generated station, worked out from the plain model alone.
+import ./generated { Fixture, Spot }
+import ./moves { Move, Passenger, distances }
+
+pub data Model { fixtures: List<Fixture>, moves: List<Move> }
+
+pub fn Model.new(fixtures: [Fixture], passenger: Passenger) -> Model {
+  Model { fixtures: copy fixtures, moves: moves.all_moves(fixtures, passenger) }
+}
+
+pub fn Model.reached(self, starts: [Spot]) -> Map<Spot, Int> {
+  distances(@moves, starts, move => move.is_possible())
+}
+
+// The spots that can be walked to from this one, from left to right.
+pub fn Model.area_of(self, spot: Spot) -> List<Spot> {
+  distances(@moves, [spot], move => move.piece is none).keys().sorted_by(each => each.slot)
+}
+
+fn Model.label(self, spot: Spot) -> Text {
+  "{@area_of(spot).map(each => each.name()).join(" / ")} ({spot.floor})"
+}
+
+// Puts each item of a list after its heading, so that explanations can be compared in any order.
+pub fn flattened(lines: [Text]) -> List<Text> {
+  var items = List<Text>(), heading = ""
+  for line in lines {
+    if line.ends_with(":") {
+      heading = line
+    } else {
+      items.push(if line.starts_with("- ") { "{heading} {line}" } else { line })
+    }
+  }
+
+  items.sorted()
+}
+
+// Why there's no route, in the form that `flattened` gives.
+pub fn Model.explanation(self, starts: [Spot], goals: [Spot]) -> List<Text> {
+  reached = @reached(starts)
+  beyond = distances(@moves, goals, move => not reached.has(move.to))
+  blocked = @moves.filter(move => reached.has(move.from) and beyond.has(move.to))
+
+  var items = Set<Text>()
+  for move in blocked {
+    piece = move.piece else panic("nothing blocks a walk")
+    var areas = List<Text>()
+    for other in blocked {
+      if other.piece == piece { areas.push_unique(@label(other.to)) }
+    }
+
+    block = "{piece.name()} to {areas.join(" and ")}: {move.reasons.join(", ")}"
+    items.add("Access ends at {@label(move.from)}: - {block}")
+  }
+
+  if blocked.is_empty() {
+    for spot, _ in reached {
+      items.add("Access ends because nothing in the sketches leads on from: - {@label(spot)}")
+    }
+  }
+
+  for goal in goals { items.extend(@shafts_that_pass(goal, reached)) }
+  items.keys().sorted()
+}
+
+fn Model.shafts_that_pass(self, goal: Spot, reached: Map<Spot, Int>) -> List<Text> {
+  @moves.filter_map(move => {
+    piece = try move.piece
+    :elevator(landings) = @fixtures[piece.slot].shape else return none
+    if landings[goal.floor].has_door() or not reached.has(move.from) { return none }
+    if @sketch_of(move.from) != @sketch_of(goal) { return none }
+
+    "The shaft of {piece.name()} passes {goal.floor}, but has no door there."
+  })
+}
+
+fn Model.sketch_of(self, spot: Spot) -> Int { generated.sketch_number(@fixtures, spot.slot) }
