@@ -12,6 +12,28 @@ pub fn Model.reached(self, starts: [Spot]) -> Map<Spot, Int> {
   distances(@moves, starts, move => move.is_possible())
 }
 
+// The fewest pieces of equipment that a journey needs, or none if it has no route.
+pub fn Model.shortest(self, starts: [Spot], goals: [Spot]) -> Int? {
+  reached = @reached(starts)
+  goals.filter_map(goal => reached.get(goal).map(count => Int(count))).min()
+}
+
+// Breaks each elevator in turn. Those that matter are named in the order that they're met.
+pub fn Model.risk(self, starts: [Spot], goals: [Spot]) -> Text {
+  reached = @reached(starts)
+  rides = @moves.filter(move => move.piece?.kind == :elevator and reached.has(move.from))
+  var names = List<Text>()
+  for ride in rides.sorted_by(move => reached[move.from]) {
+    left = distances(@moves, starts, move => move.is_possible() and move.piece != ride.piece)
+    if ride.piece is some(piece) and not goals.any(goal => left.has(goal)) {
+      names.push_unique(piece.name())
+    }
+  }
+
+  if names.is_empty() { return "doesn't depend on any one elevator" }
+  "is cut off if {names.join(" or ")} fails"
+}
+
 // The spots that can be walked to from this one, from left to right.
 pub fn Model.area_of(self, spot: Spot) -> List<Spot> {
   distances(@moves, [spot], move => move.piece is none).keys().sorted_by(each => each.slot)
@@ -22,7 +44,7 @@ fn Model.label(self, spot: Spot) -> Text {
 }
 
 // Puts each item of a list after its heading, so that explanations can be compared in any order.
-pub fn flattened(lines: [Text]) -> List<Text> {
+pub fn flattened(lines: [Str]) -> List<Text> {
   var items = List<Text>(), heading = ""
   for line in lines {
     if line.ends_with(":") {
@@ -74,4 +96,4 @@ fn Model.shafts_that_pass(self, goal: Spot, reached: Map<Spot, Int>) -> List<Tex
   })
 }
 
-fn Model.sketch_of(self, spot: Spot) -> Int { generated.sketch_number(@fixtures, spot.slot) }
+pub fn Model.sketch_of(self, spot: Spot) -> Int { generated.sketch_number(@fixtures, spot.slot) }

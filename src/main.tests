@@ -1,5 +1,9 @@
 // These tests run the real main on a simulated machine.
 import server/scenarios { CommandResult, run_command, start_command, write_file }
+import ./answers { Model }
+import ./following
+import ./generated { Fixture, Fixtures, Floor, Spot }
+import ./moves { Passenger }
 
 const harbour: Str = embed "../examples/harbour-road.station"
 
@@ -238,5 +242,88 @@ test "areas refuses needs and outages, since it would ignore them" with scenario
   with_tool(() => {
     expect run_command("areas harbour --closed A").exit_code == 2
     expect run_command("areas harbour --step-free").exit_code == 2
+  })
+}
+
+// Generated stations, from the command line to what's printed
+
+data Pick { floor: Floor, slot: u8 }
+type Picks = List<Pick> where 1 <= it.size <= 3
+
+// In the order that they're drawn.
+fn picked(fixtures: [Fixture], picks: [Pick]) -> List<Spot> {
+  generated.all_spots(fixtures).filter(
+    spot => picks.any(
+      pick => pick.floor == spot.floor and Int(pick.slot) % (fixtures.size + 1) == spot.slot
+    )
+  )
+}
+
+fn write_station(fixtures: [Fixture], entrances: [Spot], platforms: [Spot]) {
+  var text = generated.draw(fixtures)
+  for spot in entrances { text.add("entrance {spot.name()}\n") }
+  for spot in platforms { text.add("platform {spot.name()}\n") }
+  write_file("model", text)
+}
+
+// Returns the options. What's closed is shared out between --closed and a file, which this writes.
+fn write_situation(fixtures: [Fixture], passenger: Passenger) -> Text {
+  var options = "--outages today", in_file = List<Text>()
+  for piece in generated.all_pieces(fixtures) {
+    if not piece.state.is_closed { continue }
+    if piece.slot % 3 == 0 {
+      options.add(" --closed {piece.tag.lower_ascii()}")
+    } else {
+      in_file.push(piece.name())
+    }
+  }
+
+  write_file("today", in_file.chunks(2).list().map(names => names.join(", ") + "\n").join(""))
+  if passenger.step_free { options.add(" --step-free") }
+  if passenger.avoids is some(kind) { options.add(" --avoid {kind.name}") }
+  if passenger.width is some(cm) { options.add(" --width {cm}cm") }
+  if passenger.steepest is some(run) { options.add(" --steepest 1:{run}") }
+  options
+}
+
+fn check_route(model: Model, starts: [Spot], goals: [Spot], arguments: Str) {
+  answer = run_command("route model {arguments}")
+  expect answer.stderr == ""
+  lines = answer.stdout.lines()[4..]
+  shortest = model.shortest(starts, goals) else {
+    expect answer.exit_code == 1 and lines[0] == "There is no route."
+    expect answers.flattened(lines[1..]) == model.explanation(starts, goals)
+    return
+  }
+
+  steps = lines[..lines.size - 2]
+  (start, end) = following.follow(model, steps)
+  expect answer.exit_code == 0 and starts.has(start) and goals.has(end)
+  expect steps.size == shortest + 2
+  expect lines[lines.size - 1] == "This journey {model.risk(starts, goals)}."
+}
+
+test "a passenger who follows the words arrives, by the best entrance" (
+  drawn: Fixtures,
+  passenger: Passenger,
+  ways_in: Picks,
+  ends: Picks,
+) with scenarios {
+  fixtures = generated.valid_fixtures(drawn)
+  model = Model(fixtures, passenger)
+  entrances = picked(fixtures, ways_in)
+  with_tool(() => {
+    write_station(fixtures, entrances, [])
+    options = write_situation(fixtures, passenger)
+    for spot in picked(fixtures, ends) {
+      check_route(model, entrances, [spot], "--to {spot.name()} {options}")
+      check_route(model, [spot], entrances, "--from {spot.name()} {options}")
+      check_route(
+        model,
+        [spot],
+        [entrances[0]],
+        "--from {spot.name()} --to {entrances[0].name()} {options}",
+      )
+    }
   })
 }

@@ -51,7 +51,7 @@ fn compare(station: Station, conditions: Conditions, model: Model, from: Spot, t
     expect blocks.all(block => not block.barriers.is_empty())
     expect tags_at(station, blocks.map(block => block.equipment))
       == tags_of(moves, move => reached.has(move.from) and beyond.has(move.to))
-    expect answers.flattened(explanations.explain(station, conditions, journey))
+    expect answers.flattened(explanations.explain(station, conditions, journey).join("\n").lines())
       == model.explanation([from], [to])
     return
   }

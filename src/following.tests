@@ -1,0 +1,61 @@
+// A passenger who has only the printed directions, and follows them through the plain model.
+import ./answers { Model }
+import ./generated { Piece, Spot }
+import ./moves { Move }
+
+// `place` orders things from left to right: a spot's is twice its slot, and a fixture's one more.
+data Walker { spot: Spot, place: Int }
+
+// Follows every step, and returns the spots where the directions start and end.
+pub fn follow(model: Model, steps: [Str]) -> (Spot, Spot) {
+  spots = generated.all_spots(model.fixtures)
+  start = spots.first_where(spot => steps[0] == "1. Start at {spot.name()} ({spot.floor}).")
+    else panic("the passenger can't find where to start: {steps[0]}")
+
+  var walker = Walker { spot: start, place: 2 * start.slot }
+  for index in 1..steps.size - 1 { walker = walker.after(model, index + 1, steps[index]) }
+
+  last = steps[steps.size - 1]
+  end = model.area_of(walker.spot).first_where(
+    spot => last == "{steps.size}. {walker.go_to(model, 2 * spot.slot)} {spot.name()}."
+  ) else panic("the passenger is lost near {walker.spot.name()}: {last}")
+  (start, end)
+}
+
+// A step has to describe a move that the passenger can walk to, and can make.
+fn Walker.after(self, model: Model, number: Int, step: Str) -> Walker {
+  area = model.area_of(@spot)
+  for move in model.moves {
+    piece = move.piece else continue
+    if not area.has(move.from) or not move.is_possible() { continue }
+
+    place = 2 * piece.slot + 1
+    if step == "{number}. {@go_to(model, place)} {piece.name()}. {words_for(model, piece, move)}" {
+      return Walker { spot: move.to, place }
+    }
+  }
+
+  panic("the passenger is lost near {@spot.name()}: {step}")
+}
+
+fn Walker.go_to(self, model: Model, place: Int) -> Text {
+  if place == @place { return "Go to" }
+  "Go {if place < @place { "left" } else { "right" }}{model.sketch_of(@spot)} to"
+}
+
+fn words_for(model: Model, piece: Piece, move: Move) -> Text {
+  climb = "{if move.to.floor > move.from.floor { "down" } else { "up" }} to {move.to.floor}"
+  match piece.kind {
+    :elevator => {
+      entry = if move.from.slot == piece.slot { "left" } else { "right" }
+      ride = if move.to.floor == move.from.floor { "stay on this floor" } else { "ride {climb}" }
+      exit = if move.to.slot == move.from.slot { "same" } else { "opposite" }
+      "Enter by its {entry}{model.sketch_of(move.from)} door, {ride}, and leave by the {exit} door."
+    }
+    :ramp => "Follow it {climb}."
+    :escalator => "Ride it {climb}."
+    :stairs => "Take them {climb}."
+    :gate => "Pass through it."
+    :passage => "Follow it to its other end, in Part {model.sketch_of(move.to)}."
+  }
+}
