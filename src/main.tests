@@ -327,3 +327,46 @@ test "a passenger who follows the words arrives, by the best entrance" (
     }
   })
 }
+
+// Checks one way in or out, given the rest of its first line and the lines that are below it.
+fn check_way(model: Model, starts: [Spot], goals: [Spot], said: Str) {
+  if model.shortest(starts, goals) is not none {
+    expect said == "{model.risk(starts, goals)}."
+    return
+  }
+
+  lines = said.split_text("\n    ").list()
+  expect lines[0] == "has no route."
+  expect answers.flattened(lines[1..]) == model.explanation(starts, goals)
+}
+
+test "platforms judges each way in and out as the model does" (
+  drawn: Fixtures,
+  passenger: Passenger,
+  ways_in: Picks,
+  ends: Picks,
+) with scenarios {
+  fixtures = generated.valid_fixtures(drawn)
+  model = Model(fixtures, passenger)
+  (entrances, platforms) = (picked(fixtures, ways_in), picked(fixtures, ends))
+  with_tool(() => {
+    write_station(fixtures, entrances, platforms)
+    answer = run_command("platforms model {write_situation(fixtures, passenger)}")
+    paragraphs = answer.stdout.trim_suffix("\n").split_text("\n\n").list()[1..]
+    expect paragraphs.size == platforms.size
+
+    for index, spot in platforms {
+      (name, ways) = paragraphs[index].cut_text("\n  The way in ")
+      (way_in, way_out) = (ways else "").cut_text("\n  The way out ")
+      expect name == spot.name()
+      check_way(model, entrances, [spot], way_in)
+      check_way(model, [spot], entrances, way_out else "")
+    }
+
+    has_access = platforms.all(
+      spot => model.shortest(entrances, [spot]) is not none
+        and model.shortest([spot], entrances) is not none
+    )
+    expect answer.exit_code == if has_access { 0 } else { 1 }
+  })
+}
