@@ -38,3 +38,5 @@ that the owner may want to change.
   There may be more blocks behind it.
 - Only the first mistake in a file is reported.
 - `platforms` exits with 1 if a way in or out has no route today, and not for a risk.
+- An outage's reason closes nothing, even if it mentions other equipment. If that has a colon after
+  it, as in `A: flooded, S1: wet paint`, the line is refused.

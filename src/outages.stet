@@ -7,6 +7,8 @@ import ./station { Equipment, Station }
 // Why each piece of equipment is closed, by its tag. The reason is empty if nobody gave one.
 pub type Outages = Map<Text, Text>
 
+const separators = ascii_set(" ,;.")
+
 pub data UnknownEquipment { name: Text }
 
 pub UnknownEquipment is Shown {
@@ -75,8 +77,24 @@ pub fn close_listed(edit outages: Outages, station: Station, source: Str) {
     if mistakes.is_blank_or_comment(line) { continue }
 
     (names, reason) = line.cut(':')
+    if find_second_outage(station, reason else "") is some(name) {
+      fail Mistake.in_row(row, "{name} has a reason of its own, so it needs a line of its own")
+    }
+
     close(edit outages, station, names, unicode.trim(reason else "")) catch unknown {
       fail Mistake.in_row(row, "{unknown}")
     }
   }
+}
+
+// In "A: flooded, S1: wet paint", S1 would be read as part of A's reason, and would stay open.
+fn find_second_outage(station: Station, reason: Str) -> Text? {
+  padded = "{reason} "
+  parts = padded.split_text(": ").list()
+  for before in parts[..parts.size - 1] {
+    word = before.trim().split_in(separators).last() else continue
+    if station.find_equipment(word) is some(piece) { return piece.name() }
+  }
+
+  none
 }

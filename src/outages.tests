@@ -31,3 +31,14 @@ test "a line break that's only a carriage return can't hide an outage in a reaso
 test "nor can it hide one in a comment" {
   expect listed("// Monday\rA") == "line 1, column 10: tabs and control characters aren't allowed"
 }
+
+test "a second outage can't hide in the first one's reason" {
+  line = each("A: jammed, B: wet", "A: jammed; gate b : wet", "A: B: wet", "A: jammed,B:")
+  expect listed(line)
+    == "line 1, column 1: gate B has a reason of its own, so it needs a line of its own"
+}
+
+test "a reason may mention other equipment, which stays open" {
+  reason = each("use B, or C", "note: use B", "due at 14:00", "see ticket B:17")
+  expect listed("A: {reason}") == "A={reason}"
+}
