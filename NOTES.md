@@ -40,3 +40,4 @@ that the owner may want to change.
 - `platforms` exits with 1 if a way in or out has no route today, and not for a risk.
 - An outage's reason closes nothing, even if it mentions other equipment. If that has a colon after
   it, as in `A: flooded, S1: wet paint`, the line is refused.
+- A line such as `platform Platform 1:` is refused, and isn't taken for a floor with nothing drawn.

@@ -67,6 +67,11 @@ fn Draft.add_row(edit self, row: Size, margin: Str, drawing: Str) {
   }
 
   floor = unicode.trim(margin)
+  if drawing.is_blank() and Keyword.from_name(floor.cut(' ').0) is not none {
+    // As an empty floor it would be passed over, and a platform or a sketch would be lost.
+    fail Mistake.in_row(row, "a statement has no colon at its end")
+  }
+
   if not floor.is_empty() {
     key = unicode.name_key(floor)
     if @floors.has(key) {

@@ -100,3 +100,13 @@ test "sides that were meant for another sketch can't turn this one around" {
   expect mistake_in("{each("sides west east", "1 : =")}\nsides east west")
     == "line 4, column 1: sides has to come once, between a sketch line and its drawing"
 }
+
+test "a statement that ends with a colon isn't taken for an empty floor" {
+  line = each("platform a:", "sketch Annex:", "  width G 60cm : ")
+  expect mistake_in("1 : (a)[G]=\n{line}")
+    == "line 4, column 1: a statement has no colon at its end"
+}
+
+test "a floor may still be named like a statement, or have nothing drawn" {
+  expect area_labels("platform level : (a)\nRoof :") == ["a (platform level)"]
+}
