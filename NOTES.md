@@ -41,3 +41,4 @@ that the owner may want to change.
 - An outage's reason closes nothing, even if it mentions other equipment. If that has a colon after
   it, as in `A: flooded, S1: wet paint`, the line is refused.
 - A line such as `platform Platform 1:` is refused, and isn't taken for a floor with nothing drawn.
+- A sketch's two sides have different names.

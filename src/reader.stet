@@ -107,6 +107,10 @@ fn Draft.add_statement(edit self, row: Size, line: Str) {
         fail Mistake.in_row(row, "sides has to come once, between a sketch line and its drawing")
       }
 
+      if unicode.name_key(left) == unicode.name_key(right) {
+        fail Mistake.in_row(row, "the two sides need different names")
+      }
+
       @can_name_sides = false
       edit sketch = @sketches[@sketches.size - 1]
       sketch.left = left

@@ -110,3 +110,8 @@ test "a statement that ends with a colon isn't taken for an empty floor" {
 test "a floor may still be named like a statement, or have nothing drawn" {
   expect area_labels("platform level : (a)\nRoof :") == ["a (platform level)"]
 }
+
+test "the two sides need different names, or no heading could be followed" {
+  expect mistake_in("sides west {each("west", "West")}")
+    == "line 3, column 1: the two sides need different names"
+}
