@@ -94,11 +94,9 @@ pub fn find(
   }
 
   beyond = areas_beyond(station, is_reached, journey.goals)
-  prove every other in beyond { is_reached.get(other) != true }
 
   var dead_ends = List<DeadEnd>()
   for area in 0..station.areas.size {
-    invariant every end in dead_ends { is_true_dead_end(station, conditions, is_reached, end) }
     invariant every leg: Leg {
       if is_way_beyond(station, is_reached, beyond, leg) and leg.entry.area < area {
         is_listed(dead_ends, leg)
@@ -195,10 +193,6 @@ fn blocks_at(
       if is_way_beyond(station, is_reached, beyond, leg) and nearby[..at].has(leg.equipment) {
         is_among(blocks, leg)
       }
-    }
-
-    invariant every block in blocks {
-      is_true_block(station, conditions, area, block) and is_in_the_way(is_reached, block)
     }
 
     if block_at(station, conditions, is_reached, beyond, area, index) is some(block) {

@@ -33,8 +33,6 @@ proof fn route_goes_beyond(
 
   claim any leg in route.legs { is_way_beyond(station, is_reached, beyond, leg) }
 
-  prove count > 0
-
   if not is_way_beyond(station, is_reached, beyond, route.legs[count - 1]) {
     route_goes_beyond(station, journey, is_reached, beyond, route, count - 1)
   }

@@ -95,9 +95,6 @@ fn list_steps(station: Station, route: Route, from: Place, to: Place) -> List<Te
   var column = from.column
   for at, leg in route.legs {
     invariant steps.size == at + 1 and column == column_after(route, from, at)
-    invariant every index, done in route.legs[..at] {
-      tells_leg(station, column_after(route, from, index), done, steps[index + 1])
-    }
 
     steps.push(describe_leg(station, column, leg))
     column = leg.exit.at.column

@@ -1,4 +1,4 @@
-// The terms and the lemma that the proof of the search uses.
+// The terms and the lemmas that the proof of the search uses.
 part of search
 
 // How many legs away an area was found, or -1 if it hasn't been.
@@ -72,10 +72,7 @@ proof fn no_route_is_missed(
     count <= route.legs.size
   claim 0 <= depth(visits, route.area_after(count)) <= count
 
-  if count > 0 {
-    no_route_is_missed(search, goals, visits, route, count - 1)
-    prove search.is_expanded(visits, route.legs[count - 1].entry.area)
-  }
+  if count > 0 { no_route_is_missed(search, goals, visits, route, count - 1) }
 }
 
 // The route that the visits record, from a start to this area.

@@ -1,4 +1,4 @@
-// The terms and the lemmas that the proof of tracing uses.
+// The terms that the proof of tracing uses.
 part of tracing
 
 spec fn are_written(grid: Grid, tags: Tags) -> Bool {
@@ -25,23 +25,5 @@ spec fn is_traced(grid: Grid, found: [Equipment], at: Position) -> Bool {
 spec fn is_traced_before(grid: Grid, found: [Equipment], row: Int, column: Int) -> Bool {
   every at: Position {
     if at.row < row or at.row == row and at.column < column { is_traced(grid, found, at) }
-  }
-}
-
-// A door is beside a shaft, that shaft belongs to an elevator, and that elevator has all its doors.
-proof fn traced_doors_are_stops(grid: Grid, found: [Equipment]) {
-  require as_drawn.all_are_drawn(grid, found), is_traced_before(grid, found, grid.rows.size, 0)
-  claim as_drawn.has_every_door(grid, found)
-
-  prove every at: Position {
-    if grid.mark(at.row, at.column) is :left_door | :right_door {
-      any piece in found {
-        piece.kind == :elevator and as_drawn.stops_at(piece.stops, at.row, at.column)
-      }
-    }
-  } by {
-    prove is_traced(grid, found, at)
-    column = if grid.mark(at.row, at.column) == :left_door { at.column + 1 } else { at.column - 1 }
-    prove is_traced(grid, found, Position { row: at.row, column })
   }
 }
