@@ -68,6 +68,19 @@ test "areas lists each elevator's doors, and the floors that it passes" with sce
   })
 }
 
+test "areas lists the measurements, and which way things run" with scenarios {
+  with_tool(() => {
+    listing = run_command("areas harbour").stdout
+    expect listing.contains("\ngate G1, 55cm wide:\n")
+      and listing.contains("\nramp R1, slope 1:10:\n")
+    expect listing.contains("""
+      escalator E3:
+      - Platform 1 (Tracks), way in only
+      - Paid area (Concourse), way out only
+      """)
+  })
+}
+
 test "route writes directions, whatever the case of the names" with scenarios {
   expected = """
     Harbour Road: from Dock Lane to Ticket hall
