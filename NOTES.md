@@ -10,6 +10,8 @@ that the owner may want to change.
   to every entrance. Escalators and gates can be one-way, so the two are judged separately.
 - **Which route is best?** Sketches aren't to scale, so it's the one that uses the fewest pieces of
   equipment, and not the shortest walk.
+- **Does `A: flooded, S1` close S1?** We say no, because a reason is free text, and may name an
+  alternative, as in `A: use B`. Each answer lists what it took to be closed.
 
 ## Rules that must always hold
 1. An elevator never serves a floor that its shaft merely passes through, and never opens on a side
@@ -42,3 +44,4 @@ that the owner may want to change.
   it, as in `A: flooded, S1: wet paint`, the line is refused.
 - A line such as `platform Platform 1:` is refused, and isn't taken for a floor with nothing drawn.
 - A sketch's two sides have different names.
+- If `--width` or `--steepest` is given twice, the last one counts. The answer says which was used.

@@ -126,17 +126,58 @@ to be drawn as stairs between two floors.
 
 ## What's proved, and what's tested
 
-These are proved for every station that the reader can produce, whenever the program gives an answer:
+These are proved for every station, whenever the program gives an answer.
+
+**The equipment is as it's drawn.** This holds of the station that the commands use, after every
+change that's made to it. [as_drawn.stet](src/as_drawn.stet) has the exact terms.
+
+- An elevator stops at every door mark of its own unbroken shaft, on that side, and nowhere else.
+  No door mark is left without an elevator.
+- Stairs, escalators and ramps get the kind of their marks, and join the floors at the two ends of
+  their line. An escalator only runs the way that it points, and the others run both ways.
+- A gate joins the floors on its two sides, and can be passed either way except against its arrow.
+  A passage joins two ends that have its tag, on floors of the same name.
+- No stairs, escalator, ramp, gate or passage that's drawn is left out.
+- Each piece has a tag that's written on it, and no two tags match.
+
+The proof starts from the marks and areas. Turning the text into those is only tested, and so are
+recording widths, slopes, places and sides, and which drawings are refused. That a tag has only
+capitals and digits is checked at run time.
+
+**Needs and outages are heeded.**
+
+- Whenever a route is looked for, it's with every need on the command line, and with everything
+  closed that `--closed` names or that a line of an outage file names before its colon.
+- Reading a list or a file closes nothing that it doesn't name, and opens nothing. A list is refused
+  exactly when it has a name that means nothing.
+
+Parsing the options, keeping each outage's reason and which files are refused are only tested.
+
+**Routes are right.**
 
 - The route that's found uses nothing that's closed, and nothing that the options above rule out. So
   a step-free route has no stairs or escalators.
-- It goes from the start's area to the goal's with no gaps, and only gets on and off equipment where
-  that equipment allows.
+- It goes from the start's area to the goal's with no gaps. It only gets on and off an elevator at a
+  door mark, and never goes against an escalator's or a gate's arrow.
 - If such a route exists, one is found, and no other uses fewer pieces of equipment.
-- An elevator is named as a risk exactly when every such route uses it.
-- Each stop that's traced for an elevator is at a door mark, on that side of its own unbroken shaft.
+- An elevator is found to be a risk exactly when every such route uses it.
+- Each piece of equipment on the route has a step that names it, with the heading from where the
+  passenger last got off, up or down, the floor and the doors. The last step heads for the goal.
 
-The rest is only tested: turning text into marks and areas, finding every door, tracing the other
-equipment and which way it runs, reading options and outages, working out where access ends, and all
-the wording. The tests include generated stations, which are drawn, read back and compared with a
-plain model, and a station of 500 sketches.
+Turning `--from`, `--to`, the entrances and the platforms into starts and goals is only tested. So
+are the rest of the wording, putting the answer together and the exit code.
+
+**When there's no route, the explanation is true.**
+
+- Access ends in areas that the passenger can reach. Each block joins such an area to others that
+  they can't reach, and has at least one reason. Its reasons are exactly the ones that are true.
+- Any route that could be taken with no needs and no outages meets one of the blocks.
+
+That every block leads toward the goal is only tested. So are the note about a shaft that passes a
+floor, and putting the explanation into words.
+
+**The tests** include generated stations of three floors, with several sketches, slanted lines,
+banks of gates, entrances and platforms. They're drawn, given to `route` and `platforms`, and the
+answers are compared with a plain model that never sees the drawing. A simulated passenger follows
+the printed directions through that model, and has to arrive. A script runs a station of 500
+sketches.
