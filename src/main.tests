@@ -173,6 +173,18 @@ test "an outage that can't be understood is refused" with scenarios {
   })
 }
 
+test "nobody is sent down stairs that were listed after another outage's reason" with scenarios {
+  line = each("A:flooded, S1:wet paint", "A: flooded, S1")
+  with_tool(() => {
+    write_file("today", line)
+    expect run_command("route harbour --from 'High Street' --to 'Ticket hall' --outages today")
+      == refused(
+        "today: line 1, column 1: stairs S1 is in this line's reason, and so would stay open. "
+          + "Give it a line of its own, or reword the reason"
+      )
+  })
+}
+
 test "an end that's left out is whichever entrance suits best" with scenarios {
   with_tool(() => {
     expect run_command("route harbour --to 'Platform 2' --step-free").stdout
