@@ -38,6 +38,26 @@ test "a second outage can't hide in the first one's reason" {
     == "line 1, column 1: gate B has a reason of its own, so it needs a line of its own"
 }
 
+// The file is refused, or else it closes gate B.
+fn heeds_b(source: Str) -> Bool {
+  var outages = Outages()
+  close_listed(edit outages, drawn("1 : =[A B C]="), source) catch _ { return true }
+  outages.has("B")
+}
+
+test "a line that closes something still does, or is refused, when it's run on to another" {
+  first = each("A: jammed", "A:jammed", "A, C: due at 14:00")
+  comma = each(", ", ",", "; ", ",\u{a0}")
+  second = "{each("B", "b", "gate B")}{each("", ", C", ": wet", ":wet", " : wet", ":2 arms bent")}"
+  expect listed(second).starts_with("B=") and heeds_b(first + comma + second)
+}
+
+test "nothing is left open that has its own reason, whatever is around its name" {
+  before = each(" ", ". ", " (", "/", " & ", "-", "\u{a0}", "\u{2014}", " and gate ")
+  name = each("B", "b", "B\u{a0}", "\"B\"", "B gate", "B (north)", "B since 14:00")
+  expect heeds_b("A: jammed{before}{name}{each(": wet", ":wet", ":")}")
+}
+
 test "a reason may mention other equipment, which stays open" {
   reason = each("use B, or C", "note: use B", "due at 14:00", "see ticket B:17")
   expect listed("A: {reason}") == "A={reason}"
