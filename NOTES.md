@@ -10,8 +10,9 @@ that the owner may want to change.
   to every entrance. Escalators and gates can be one-way, so the two are judged separately.
 - **Which route is best?** Sketches aren't to scale, so it's the one that uses the fewest pieces of
   equipment, and not the shortest walk.
-- **Does `A: flooded, S1` close S1?** We say no, because a reason is free text, and may name an
-  alternative, as in `A: use B`. Each answer lists what it took to be closed.
+- **May an outage's reason mention other equipment?** We say yes, since it may name an alternative,
+  as in `A: use B`. But then `A: flooded, and so is S1` leaves S1 open, and a route may use it. The
+  safer choice is to refuse every such reason. Each answer lists what it took to be closed.
 
 ## Rules that must always hold
 1. An elevator never serves a floor that its shaft merely passes through, and never opens on a side
@@ -40,8 +41,8 @@ that the owner may want to change.
   There may be more blocks behind it.
 - Only the first mistake in a file is reported.
 - `platforms` exits with 1 if a way in or out has no route today, and not for a risk.
-- An outage's reason closes nothing, even if it mentions other equipment. If that has a colon after
-  it, as in `A: flooded, S1: wet paint`, the line is refused.
+- An outage's reason closes nothing, even if it mentions other equipment. The line is refused if that
+  name stands alone or comes before a colon, as in `A: flooded, S1` or `A: flooded (S1: wet paint)`.
 - A line such as `platform Platform 1:` is refused, and isn't taken for a floor with nothing drawn.
 - A sketch's two sides have different names.
 - If `--width` or `--steepest` is given twice, the last one counts. The answer says which was used.

@@ -7,7 +7,7 @@ import ./station { Equipment, Station }
 // Why each piece of equipment is closed, by its tag. The reason is empty if nobody gave one.
 pub type Outages = Map<Text, Text>
 
-const separators = ascii_set(" ,;.")
+const phrase_ends = ascii_set(",;")
 
 pub data UnknownEquipment { name: Text }
 
@@ -78,7 +78,11 @@ pub fn close_listed(edit outages: Outages, station: Station, source: Str) {
 
     (names, reason) = line.cut(':')
     if find_second_outage(station, reason else "") is some(name) {
-      fail Mistake.in_row(row, "{name} has a reason of its own, so it needs a line of its own")
+      fail Mistake.in_row(
+        row,
+        "{name} is in this line's reason, and so would stay open. "
+          + "Give it a line of its own, or reword the reason",
+      )
     }
 
     close(edit outages, station, names, unicode.trim(reason else "")) catch unknown {
@@ -87,14 +91,47 @@ pub fn close_listed(edit outages: Outages, station: Station, source: Str) {
   }
 }
 
-// In "A: flooded, S1: wet paint", S1 would be read as part of A's reason, and would stay open.
+// In "A: flooded, S1" or "A: flooded, S1: wet paint", S1 would be read as part of A's reason, and
+// would stay open.
 fn find_second_outage(station: Station, reason: Str) -> Text? {
-  padded = "{reason} "
-  parts = padded.split_text(": ").list()
-  for before in parts[..parts.size - 1] {
-    word = before.trim().split_in(separators).last() else continue
-    if station.find_equipment(word) is some(piece) { return piece.name() }
+  for phrase in reason.split_in(phrase_ends) {
+    if station.find_equipment(unicode.trim(phrase.cut(':').0)) is some(piece) {
+      return piece.name()
+    }
+
+    for heading in headings_in(phrase) {
+      words = words_in(heading)
+      for at, word in words {
+        piece = station.find_equipment(word) else continue
+
+        // The first word of "a part is due: Monday" doesn't mean elevator A.
+        if word == piece.tag or at == words.size - 1 { return piece.name() }
+      }
+    }
   }
 
   none
+}
+
+// What comes before each colon, apart from one that a digit follows, as in 14:00.
+fn headings_in(phrase: Str) -> List<Str> {
+  var headings = List<Str>(), start: Size = 0
+  for at, byte in phrase.bytes {
+    if byte == ':' and phrase.get(at + 1) is not some('0'..='9') {
+      headings.push(phrase[start..at])
+      start = at + 1
+    }
+  }
+
+  headings
+}
+
+// The runs of letters and digits.
+fn words_in(text: Str) -> List<Text> {
+  var spaced = ""
+  for char in text.chars {
+    spaced.push_char(if unicode.is_letter(char) or char.is_digit() { char } else { ' ' })
+  }
+
+  spaced.words().map(word => "{word}")
 }

@@ -35,7 +35,8 @@ test "nor can it hide one in a comment" {
 test "a second outage can't hide in the first one's reason" {
   line = each("A: jammed, B: wet", "A: jammed; gate b : wet", "A: B: wet", "A: jammed,B:")
   expect listed(line)
-    == "line 1, column 1: gate B has a reason of its own, so it needs a line of its own"
+    == "line 1, column 1: gate B is in this line's reason, and so would stay open. "
+      + "Give it a line of its own, or reword the reason"
 }
 
 // The file is refused, or else it closes gate B.
@@ -61,4 +62,9 @@ test "nothing is left open that has its own reason, whatever is around its name"
 test "a reason may mention other equipment, which stays open" {
   reason = each("use B, or C", "note: use B", "due at 14:00", "see ticket B:17")
   expect listed("A: {reason}") == "A={reason}"
+}
+
+test "ordinary words aren't taken for tags" {
+  reason = each("a part is due: Monday", "jammed, a part is due", "d\u{e9}c: jammed", "a/c fault")
+  expect listed("B: {reason}") == "B={reason}"
 }
