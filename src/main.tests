@@ -146,6 +146,19 @@ test "a route suits the passenger's width and the slope that they can manage" wi
   })
 }
 
+test "a second width or slope doesn't cancel the first" with scenarios {
+  with_tool(() => {
+    across = "route harbour --from 'Dock Lane' --to 'Ticket hall'"
+    expect equipment_used(
+      "{across} {each("--width 75cm --width 50cm", "--width 50cm --width 75cm")}"
+    ) == "ramp R1, gate G3, passage SUBWAY, gate G2"
+
+    slopes = each("--steepest 1:12 --steepest 1:8", "--steepest 1:8 --steepest 1:12")
+    refusal = run_command("{across} {slopes}")
+    expect refusal.exit_code == 1 and refusal.stdout.contains("no ramp steeper than 1:12\n")
+  })
+}
+
 test "a route goes around everything that's closed" with scenarios {
   with_tool(() => {
     down = "route harbour --from 'High Street' --to 'Ticket hall'"
