@@ -21,8 +21,8 @@ type Command =
 data Situation {
   step_free: Bool,          // use no stairs or escalators
   avoid: List<Kind>,        // use nothing of this kind
-  width: Width?,            // use nothing narrower than this, as in 75cm
-  steepest: Slope?,         // use no ramp steeper than this, as in 1:12
+  width: List<Width>,       // use nothing narrower than this, as in 75cm
+  steepest: List<Slope>,    // use no ramp steeper than this, as in 1:12
   closed: List<Text>,       // equipment that's closed, as in A,E1
   outages: List<cli.File>,  // a file that lists closed equipment
 }
@@ -97,12 +97,22 @@ spec fn has_closed_all(station: Station, closed: Outages, situation: Situation) 
     and every names in situation.closed { has_closed_list(station, closed, names) }
 }
 
+spec fn is_widest(chosen: Width?, given: [Width]) -> Bool {
+  width = chosen else return given.is_empty()
+  given.has(width) and every other in given { other.cm <= width.cm }
+}
+
+spec fn is_gentlest(chosen: Slope?, given: [Slope]) -> Bool {
+  slope = chosen else return given.is_empty()
+  given.has(slope) and every other in given { other.run <= slope.run }
+}
+
 // The conditions have every need and every outage that the command line gave.
 spec fn is_heeded(station: Station, situation: Situation, conditions: Conditions) -> Bool {
   conditions.needs.step_free == situation.step_free
     and conditions.needs.avoids == situation.avoid
-    and conditions.needs.width == situation.width
-    and conditions.needs.steepest == situation.steepest
+    and is_widest(conditions.needs.width, situation.width)
+    and is_gentlest(conditions.needs.steepest, situation.steepest)
     and has_closed_all(station, conditions.outages, situation)
 }
 
@@ -133,8 +143,8 @@ fn load_conditions(station: Station, situation: Situation) -> Conditions {
   needs = Needs {
     step_free: situation.step_free,
     avoids: situation.avoid,
-    width: situation.width,
-    steepest: situation.steepest,
+    width: situation.width.last(),
+    steepest: situation.steepest.last(),
   }
 
   Conditions { needs, outages: load_outages(station, situation) }
