@@ -45,4 +45,4 @@ that the owner may want to change.
   name stands alone or comes before a colon, as in `A: flooded, S1` or `A: flooded (S1: wet paint)`.
 - A line such as `platform Platform 1:` is refused, and isn't taken for a floor with nothing drawn.
 - A sketch's two sides have different names.
-- If `--width` or `--steepest` is given twice, the last one counts. The answer says which was used.
+- If `--from` or `--to` is given twice, the last one counts. The answer says which was used.

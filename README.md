@@ -71,8 +71,9 @@ change a drawing.
 | `--closed A,E1` | this equipment |
 | `--outages FILE` | the equipment in the file, whose lines look like `A, E1: flooded`. The reason is optional |
 
-`--avoid`, `--closed` and `--outages` can be repeated. The exit code is 0 if there's access, 1 if a
-route doesn't exist, 2 if the input is refused, and 3 if the output couldn't be written.
+These can be repeated, and every one is heeded, so the widest width and the gentlest slope count.
+The exit code is 0 if there's access, 1 if a route doesn't exist, 2 if the input is refused, and 3
+if the output couldn't be written.
 
 ## Drawing a station
 

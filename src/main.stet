@@ -143,8 +143,8 @@ fn load_conditions(station: Station, situation: Situation) -> Conditions {
   needs = Needs {
     step_free: situation.step_free,
     avoids: situation.avoid,
-    width: situation.width.last(),
-    steepest: situation.steepest.last(),
+    width: situation.width.max_by(width => width.cm),
+    steepest: situation.steepest.max_by(slope => slope.run),
   }
 
   Conditions { needs, outages: load_outages(station, situation) }
