@@ -276,6 +276,15 @@ test "platforms needs to be told the platforms and the entrances" with scenarios
   })
 }
 
+test "a platform isn't left out of the report because its line has a colon" with scenarios {
+  line = each("Platform Platform 2:", "platform Platform 2: (northbound)")
+  with_tool(() => {
+    write_file("slip", harbour.replace("platform Platform 2\n", "") + line)
+    expect run_command("platforms slip --step-free --closed C")
+      == refused("slip: line 36, column 1: a statement has no colon at its end")
+  })
+}
+
 test "areas refuses needs and outages, since it would ignore them" with scenarios {
   with_tool(() => {
     expect run_command("areas harbour --closed A").exit_code == 2
