@@ -107,6 +107,17 @@ test "a statement that ends with a colon isn't taken for an empty floor" {
     == "line 4, column 1: a statement has no colon at its end"
 }
 
+test "no statement is lost by a colon after it, however it's written" {
+  // A file that loses its station line is refused for having no name.
+  keyword = each(Keyword.all.filter(other => other != :station))
+  drawing = "1 : (High Street)[G1](Platform 1)\n  :  /R1\n2 : ===\n"
+  word = each(keyword.name, keyword.name.upper_ascii())
+  line = "{each("", " ")}{word}{each(" ", "  ", "\u{a0}")}{keyword.example}"
+  ending = each(":", " : ", ": (north side)", " :  (new) ")
+  expect mistake_in(drawing + line + ending)
+    == "line 6, column 1: a statement has no colon at its end"
+}
+
 test "a floor may still be named like a statement, or have nothing drawn" {
   expect area_labels("platform level : (a)\nRoof :") == ["a (platform level)"]
 }
