@@ -13,6 +13,8 @@ that the owner may want to change.
 - **May an outage's reason mention other equipment?** We say yes, since it may name an alternative,
   as in `A: use B`. But then `A: flooded, and so is S1` leaves S1 open, and a route may use it. The
   safer choice is to refuse every such reason. Each answer lists what it took to be closed.
+- **May a floor have nothing drawn on it?** We say yes, as in `Roof :`. But then `Annex:`, written
+  in place of `sketch Annex`, is taken for one, and what follows gets the last sketch's sides.
 
 ## Rules that must always hold
 1. An elevator never serves a floor that its shaft merely passes through, and never opens on a side
@@ -43,6 +45,7 @@ that the owner may want to change.
 - `platforms` exits with 1 if a way in or out has no route today, and not for a risk.
 - An outage's reason closes nothing, even if it mentions other equipment. The line is refused if that
   name stands alone or comes before a colon, as in `A: flooded, S1` or `A: flooded (S1: wet paint)`.
-- A line such as `platform Platform 1:` is refused, and isn't taken for a floor with nothing drawn.
+- A line such as `platform Platform 1:` or `Sketch Annex: (north wing)` is refused, and isn't taken
+  for a floor. So a floor with nothing drawn can't have a statement's first word as its own.
 - A sketch's two sides have different names.
 - If `--from` or `--to` is given twice, the last one counts. The answer says which was used.

@@ -23,6 +23,8 @@ type Draft {
   can_name_sides: Bool = false,
   designations: List<Designation> = [],
   measurements: List<Measurement> = [],
+  // For each row such as "platform level : (Hall)", the place that it would name as a statement.
+  doubtful_rows: Map<Size, Text> = Map(),
 }
 
 pub fn read_station(source: Str) -> Station {
@@ -34,6 +36,7 @@ pub fn read_station(source: Str) -> Station {
   if draft.grid.areas.is_empty() { fail Mistake.in_row(0, "no floor is drawn") }
 
   var places = find_places(draft.grid)
+  check_doubtful_rows(places, draft.doubtful_rows)
   record_roles(edit places, draft.designations)
   var equipment = tracing.find_equipment(draft.grid)
   record_measurements(edit equipment, draft.measurements)
@@ -67,11 +70,7 @@ fn Draft.add_row(edit self, row: Size, margin: Str, drawing: Str) {
   }
 
   floor = unicode.trim(margin)
-  if drawing.is_blank() and Keyword.from_name(floor.cut(' ').0) is not none {
-    // As an empty floor it would be passed over, and a platform or a sketch would be lost.
-    fail Mistake.in_row(row, "a statement has no colon at its end")
-  }
-
+  @check_for_statement(row, floor, drawing.trim())
   if not floor.is_empty() {
     key = unicode.name_key(floor)
     if @floors.has(key) {
@@ -84,6 +83,41 @@ fn Draft.add_row(edit self, row: Size, margin: Str, drawing: Str) {
   @can_name_sides = false
   @grid.add_row(@sketches.size - 1, margin, drawing)
 }
+
+// A statement with a colon after it, and perhaps a remark in brackets, has the form of a row. As a
+// floor it would be passed over, and a platform or a sketch would be lost.
+fn Draft.check_for_statement(edit self, row: Size, floor: Str, drawing: Str) {
+  word = unicode.words(floor).first() else return
+  keyword = Keyword.from_name(word.lower_ascii()) else return
+  if drawing.is_empty() { fail stray_colon(row) }
+
+  remark = lone_place(drawing) else return
+  rest = unicode.trim(floor[word.size..])
+  match keyword {
+    :sketch | :sides | :width | :slope => fail stray_colon(row)
+
+    // Real floors begin with these words too, as in "Entrance hall : (Hall)".
+    :entrance | :platform => if unicode.name_key(rest) != unicode.name_key(remark) {
+      @doubtful_rows[row] = rest
+    }
+    :station => {}
+  }
+}
+
+// What's in the brackets, if they're all that is drawn.
+fn lone_place(drawing: Str) -> Str? {
+  (name, after) = (try drawing.strip_prefix("(")).cut(')')
+  if after == "" { name } else { none }
+}
+
+fn check_doubtful_rows(places: [Place], rows: Map<Size, Text>) {
+  drawn = Set.of(places.map(place => unicode.name_key(place.name)))
+  for row, name in rows {
+    if drawn.has(unicode.name_key(name)) { fail stray_colon(row) }
+  }
+}
+
+fn stray_colon(row: Size) -> Mistake { Mistake.in_row(row, "a statement has no colon at its end") }
 
 fn Draft.add_statement(edit self, row: Size, line: Str) {
   (word, after) = line.cut(' ')

@@ -120,6 +120,8 @@ test "no statement is lost by a colon after it, however it's written" {
 
 test "a floor may still be named like a statement, or have nothing drawn" {
   expect area_labels("platform level : (a)\nRoof :") == ["a (platform level)"]
+  row = each("Platform : (b)", "Entrance hall : (Hall)", "Station hall : (b)", "Entrance a : (b)=")
+  expect area_labels("1 : (a)\n{row}").size == 2
 }
 
 test "the two sides need different names, or no heading could be followed" {
