@@ -116,6 +116,18 @@ test "a doubtful flight is refused" {
     == "line 5, column 6: this mark is beside a floor: end the line above or below it, or leave a gap"
 }
 
+const beside_a_floor = "this mark is beside a floor: end the line above or below it, or leave a gap"
+
+test "a ramp whose tag runs into a floor isn't taken to pass that floor" {
+  expect mistake_in("""
+    Street : (a)=====
+           :  /
+    Hall   :  /R1(b)=
+    Tracks : (c)=====
+    """)
+    == "line 5, column 11: {beside_a_floor}"
+}
+
 test "a line can't change its kind on the way" {
   for (upper, lower) in [("/", "#"), ("^", "v")] {
     expect mistake_in("1 : ===\n  :  {upper}A\n  :  {lower}\n2 : ===")
