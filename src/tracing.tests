@@ -128,6 +128,21 @@ test "a ramp whose tag runs into a floor isn't taken to pass that floor" {
     == "line 5, column 11: {beside_a_floor}"
 }
 
+test "a flight passes a floor only with a gap on both sides, wherever its tag is written" {
+  mark = each("#", "/", "\\", "^", "v")
+  tag = each("", "T", "WEST12")
+  (left, right) = (each("=", " "), each("", " "))
+  floor = each("=", "(b)", "\{P}\{P}")
+  drawing = "1 : ===\n  :  {mark}{if tag.is_empty() { "T" } else { "" }}\n"
+    + "2 : {left}{mark}{tag}{right}{floor}\n  :  {mark}\n3 : ==="
+  expect mistake_in(drawing)
+    == if left == " " and right == " " {
+      "no mistake"
+    } else {
+      "line 5, column 6: {beside_a_floor}"
+    }
+}
+
 test "a line can't change its kind on the way" {
   for (upper, lower) in [("/", "#"), ("^", "v")] {
     expect mistake_in("1 : ===\n  :  {upper}A\n  :  {lower}\n2 : ===")
