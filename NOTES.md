@@ -38,6 +38,8 @@ that the owner may want to change.
   sides, unless it's closed.
 - Closing equipment closes all of it. A closed escalator can't be walked on.
 - Among routes of the same length, the choice is always the same, and follows the order of the file.
+- Stairs, escalators and ramps that go through a gap in a floor need a space on both sides, and on
+  the right it comes after any tag.
 - A blank line or a comment inside a drawing is a gap in it.
 - Only what leads toward the goal is listed as a block, with every reason that it can't be used.
   There may be more blocks behind it.

@@ -272,11 +272,14 @@ fn trace_flight(grid: Grid, tags: Tags, top: Position, mark: Mark) -> Equipment 
   Equipment { kind, tag: tag_of(tags, line), at: top, stops }
 }
 
-// A reader couldn't tell whether a flight that brushes a floor stops there.
+// A reader couldn't tell whether a flight that brushes a floor stops there. A tag is no gap.
 fn check_clear_of_floor(grid: Grid, at: Position) {
   if grid.mark(at.row, at.column) == :crossing { return }
 
-  if grid.mark(at.row, at.column - 1).is_floor or grid.mark(at.row, at.column + 1).is_floor {
+  var after = at.column + 1
+  while grid.mark(at.row, after) == :tag { after += 1 }
+
+  if grid.mark(at.row, at.column - 1).is_floor or grid.mark(at.row, after).is_floor {
     fail Mistake(at, "this mark is beside a floor: end the line above or below it, or leave a gap")
   }
 }

@@ -101,6 +101,8 @@ test "a flight can leave from the end of a floor" {
   expect traced("1 : (a)\n  :    \\R\n2 :     (b)") == ["ramp R: a, b"]
 }
 
+const beside_a_floor = "this mark is beside a floor: end the line above or below it, or leave a gap"
+
 test "a doubtful flight is refused" {
   expect mistake_in("1 : ===\n  :  #S\n  :\n2 : ===")
     == "line 4, column 6: the bottom of this line doesn't touch a floor"
@@ -112,11 +114,8 @@ test "a doubtful flight is refused" {
     == "line 4, column 5: this line needs a tag right after one of its marks, as in |A"
   expect mistake_in("1 : =====\n  : #T#S\n  :  #\n2 : ===")
     == "line 5, column 6: two lines meet here, so move them further apart"
-  expect mistake_in("1 : ===\n  :  #S\n2 : =#=\n3 : ===")
-    == "line 5, column 6: this mark is beside a floor: end the line above or below it, or leave a gap"
+  expect mistake_in("1 : ===\n  :  #S\n2 : =#=\n3 : ===") == "line 5, column 6: {beside_a_floor}"
 }
-
-const beside_a_floor = "this mark is beside a floor: end the line above or below it, or leave a gap"
 
 test "a ramp whose tag runs into a floor isn't taken to pass that floor" {
   expect mistake_in("""
