@@ -67,3 +67,8 @@ test "a floor that a shaft only passes is out of reach" {
     "The shaft of elevator A passes 2, but has no door there.",
   ]
 }
+
+test "nobody is told that nothing leads on from the top of some stairs" {
+  expect explained("1 : (a)\n  :  #S\n2 : (c) (b)", step_free)
+    == ["Access ends because nothing in the sketches leads to b (2) from:", "- a (1)"]
+}
