@@ -76,9 +76,15 @@ pub fn Model.explanation(self, starts: [Spot], goals: [Spot]) -> List<Text> {
   }
 
   if blocked.is_empty() {
-    for spot, _ in reached {
-      items.add("Access ends because nothing in the sketches leads on from: - {@label(spot)}")
+    // This may only be said of what nobody could get to, whatever their needs and the outages.
+    drawn = distances(@moves, starts, move => not move.reasons.has("only goes the other way"))
+    var cut_off = List<Text>()
+    for goal in goals {
+      if not drawn.has(goal) { cut_off.push_unique(@label(goal)) }
     }
+
+    heading = "Access ends because nothing in the sketches leads to {cut_off.join(" or ")} from:"
+    for spot, _ in reached { items.add("{heading} - {@label(spot)}") }
   }
 
   for goal in goals { items.extend(@shafts_that_pass(goal, reached)) }
