@@ -11,7 +11,8 @@ pub fn explain(station: Station, conditions: Conditions, journey: Journey) -> Li
   found = dead_ends.find(station, conditions, journey, is_reached)
   var lines = found.flat_map(dead_end => describe_dead_end(station, dead_end))
   if found.is_empty() {
-    lines.push("Access ends because nothing in the sketches leads on from:")
+    goals = Set.of(journey.goals).map(goal => station.areas[goal].label()).join(" or ")
+    lines.push("Access ends because nothing in the sketches leads to {goals} from:")
     for index, area in station.areas {
       if is_reached[index] { lines.push("- {area.label()}") }
     }

@@ -61,7 +61,7 @@ test "a measurement that blocks the way is given, and so is a missing one" {
 
 test "a floor that a shaft only passes is out of reach" {
   expect explained("1 : (a)<|A\n2 : (b)=|\n3 : (c)<|", Conditions {}) == [
-    "Access ends because nothing in the sketches leads on from:",
+    "Access ends because nothing in the sketches leads to b (2) from:",
     "- a (1)",
     "- c (3)",
     "The shaft of elevator A passes 2, but has no door there.",
