@@ -3,6 +3,7 @@ import cli
 import io
 import system
 import ./conditions { Conditions, Needs }
+import ./dead_ends
 import ./journeys
 import ./measures { Slope, Width }
 import ./mistakes { Mistake }
@@ -108,8 +109,9 @@ spec fn is_gentlest(chosen: Slope?, given: [Slope]) -> Bool {
 }
 
 // The conditions have every need and every outage that the command line gave.
-spec fn is_heeded(station: Station, situation: Situation, conditions: Conditions) -> Bool {
-  conditions.needs.step_free == situation.step_free
+spec fn is_heeded(station: Station, command: Command, conditions: Conditions) -> Bool {
+  command is :route(_, _, situation) | :platforms(_, situation)
+    and conditions.needs.step_free == situation.step_free
     and conditions.needs.avoids == situation.avoid
     and is_widest(conditions.needs.width, situation.width)
     and is_gentlest(conditions.needs.steepest, situation.steepest)
@@ -151,11 +153,16 @@ fn load_conditions(station: Station, situation: Situation) -> Conditions {
 }
 
 fn run(command: Command) -> Report {
-  // No route is looked for without all the needs and outages that were given.
+  // Routes, risks and dead ends are all worked out with all the needs and outages that were given.
   claim before journeys.find_route(station, conditions, _) {
-    command is :route(_, _, situation) | :platforms(_, situation)
-      and is_heeded(station, situation, conditions)
+    is_heeded(station, command, conditions)
   }
+
+  claim before journeys.vital_elevators(station, conditions, _, _) {
+    is_heeded(station, command, conditions)
+  }
+
+  claim before dead_ends.find(station, conditions, _, _) { is_heeded(station, command, conditions) }
 
   match command {
     :route(file, ends, situation) => {
