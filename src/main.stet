@@ -10,7 +10,7 @@ import ./mistakes { Mistake }
 import ./outages { Outages }
 import ./reader
 import ./reports { End, Report }
-import ./station { Kind, Role, Station }
+import ./station { Equipment, Kind, Role, Station }
 import ./survey
 
 // Finds routes through a station that's drawn in cross section.
@@ -98,6 +98,20 @@ spec fn has_closed_all(station: Station, closed: Outages, situation: Situation) 
     and every names in situation.closed { has_closed_list(station, closed, names) }
 }
 
+// The equipment is in one of the lists, or in one of the files as it was read.
+spec fn is_named(piece: Equipment, situation: Situation) -> Bool {
+  (any names in situation.closed { outages.is_in_list(piece, names) })
+    or any io.read_text(path, _) returned source {
+      outages.is_in_file(piece, source) and any file in situation.outages { path == file.path() }
+    }
+}
+
+spec fn has_closed_no_more(station: Station, closed: Outages, situation: Situation) -> Bool {
+  every piece in station.equipment {
+    if closed.has(piece.tag) { is_named(piece, situation) }
+  }
+}
+
 spec fn is_widest(chosen: Width?, given: [Width]) -> Bool {
   width = chosen else return given.is_empty()
   given.has(width) and every other in given { other.cm <= width.cm }
@@ -108,7 +122,7 @@ spec fn is_gentlest(chosen: Slope?, given: [Slope]) -> Bool {
   given.has(slope) and every other in given { other.run <= slope.run }
 }
 
-// The conditions have every need and every outage that the command line gave.
+// The conditions have every need and every outage that the command line gave, and no others.
 spec fn is_heeded(station: Station, command: Command, conditions: Conditions) -> Bool {
   command is :route(_, _, situation) | :platforms(_, situation)
     and conditions.needs.step_free == situation.step_free
@@ -116,14 +130,17 @@ spec fn is_heeded(station: Station, command: Command, conditions: Conditions) ->
     and is_widest(conditions.needs.width, situation.width)
     and is_gentlest(conditions.needs.steepest, situation.steepest)
     and has_closed_all(station, conditions.outages, situation)
+    and has_closed_no_more(station, conditions.outages, situation)
 }
 
 fn load_outages(station: Station, situation: Situation) -> Outages {
   claim if succeeds { has_closed_all(station, result, situation) }
+  claim if succeeds { has_closed_no_more(station, result, situation) }
 
   var closed = Outages()
   for at, file in situation.outages {
     invariant every done in situation.outages[..at] { has_closed_file(station, closed, done) }
+    invariant has_closed_no_more(station, closed, situation)
 
     source = read_text(file)
     outages.close_listed(edit closed, station, source) catch mistake {
@@ -134,6 +151,7 @@ fn load_outages(station: Station, situation: Situation) -> Outages {
   for at, names in situation.closed {
     invariant every file in situation.outages { has_closed_file(station, closed, file) }
     invariant every done in situation.closed[..at] { has_closed_list(station, closed, done) }
+    invariant has_closed_no_more(station, closed, situation)
 
     outages.close(edit closed, station, names) catch e { fail Refusal { message: "--closed: {e}" } }
   }
@@ -153,7 +171,7 @@ fn load_conditions(station: Station, situation: Situation) -> Conditions {
 }
 
 fn run(command: Command) -> Report {
-  // Routes, risks and dead ends are all worked out with all the needs and outages that were given.
+  // Routes, risks and dead ends are all worked out with just the needs and outages that were given.
   claim before journeys.find_route(station, conditions, _) {
     is_heeded(station, command, conditions)
   }
