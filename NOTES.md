@@ -42,7 +42,9 @@ that the owner may want to change.
   the right it comes after any tag.
 - A blank line or a comment inside a drawing is a gap in it.
 - Only what leads toward the goal is listed as a block, with every reason that it can't be used.
-  There may be more blocks behind it.
+  There may be more blocks behind it, even one that's also listed, such as a closed elevator that
+  some stairs lead to another door of.
+- A shaft that passes a floor with no door is only pointed out if the goal is on that floor.
 - Only the first mistake in a file is reported.
 - `platforms` exits with 1 if a way in or out has no route today, and not for a risk.
 - An outage's reason closes nothing, even if it mentions other equipment. The line is refused if that

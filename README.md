@@ -73,7 +73,7 @@ change a drawing.
 
 These can be repeated, and every one is heeded, so the widest width and the gentlest slope count.
 The exit code is 0 if there's access, 1 if a route doesn't exist, 2 if the input is refused, and 3
-if the output couldn't be written.
+if the output couldn't be written. A pipe that's closed early ends it quietly, with 141.
 
 ## Drawing a station
 
@@ -147,8 +147,8 @@ capitals and digits is checked at run time.
 
 **Needs and outages are heeded.**
 
-- Whenever a route is looked for, it's with every need on the command line, and with everything
-  closed that `--closed` names or that a line of an outage file names before its colon.
+- Routes, risks and dead ends are worked out with every need on the command line, and no other.
+  What's closed is exactly what `--closed` names, or a line of an outage file names before its colon.
 - Reading a list or a file closes nothing that it doesn't name, and opens nothing. A list is refused
   exactly when it has a name that means nothing.
 
