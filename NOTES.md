@@ -47,9 +47,9 @@ that the owner may want to change.
 - A shaft that passes a floor with no door is only pointed out if the goal is on that floor.
 - Only the first mistake in a file is reported.
 - `platforms` exits with 1 if a way in or out has no route today, and not for a risk.
-- An outage's reason closes nothing, even if it mentions other equipment. The line is refused if that
-  name stands alone or comes before a colon, as in `A: flooded, S1` or `A: flooded (S1: wet paint)`.
+- An outage's reason closes nothing, even if it mentions other equipment. The line is refused if
+  that name stands alone or comes before a colon, as in `A: flooded, S1` or `A: flooded (S1: wet)`.
 - A line such as `platform Platform 1:` or `Sketch Annex: (north wing)` is refused, and isn't taken
-  for a floor. So a floor with nothing drawn can't have a statement's first word as its own.
+  for a floor. So a floor with nothing drawn can't have a name such as `Platform level`.
 - A sketch's two sides have different names.
 - If `--from` or `--to` is given twice, the last one counts. The answer says which was used.

@@ -148,7 +148,8 @@ capitals and digits is checked at run time.
 **Needs and outages are heeded.**
 
 - Routes, risks and dead ends are worked out with every need on the command line, and no other.
-  What's closed is exactly what `--closed` names, or a line of an outage file names before its colon.
+  What's closed is exactly what `--closed` names, or a line of an outage file names before its
+  colon.
 - Reading a list or a file closes nothing that it doesn't name, and opens nothing. A list is refused
   exactly when it has a name that means nothing.
 
