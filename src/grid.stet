@@ -37,6 +37,10 @@ pub type Grid {
   pub readonly labels: List<Label> = [],
   pub readonly areas: List<Area> = [],
 }
+  // No line of the file is taken for a floor unless something is drawn on it.
+  claim every row in @rows {
+    if row.floor is not none { any cell in row.cells { cell.mark != :blank } }
+  }
 
 pub fn Grid.new() -> Grid { Grid {} }
 

@@ -124,6 +124,50 @@ test "a floor may still be named like a statement, or have nothing drawn" {
   expect area_labels("1 : (a)\n{row}").size == 2
 }
 
+fn empty_floor_at(line: Int, name: Str) -> Text {
+  "line {line}, column 1: nothing is drawn on floor {name}. Draw it, or correct or remove this line"
+}
+
+test "a name with nothing drawn is refused, whatever it is and whatever blanks are around it" {
+  name = each("Annex", "North  WING", "widht G 60cm", "2", "地上", "Exit:B", "(a)", "===", "|")
+  row = "{each("", "  ", "\u{a0}")}{name}{each("", "  ", "\u{a0}")}:{each("", " ", "    ")}"
+  expect mistake_in("1 : (a)\n{row}{each("", "\n", "\r\n")}") == empty_floor_at(4, name)
+}
+
+test "a name with nothing drawn is refused, wherever it stands" {
+  var lines = harbour.lines()
+  first_sketch = lines.find_where(line => line.starts_with("sketch")) else panic("it has sketches")
+  row = each(0..=lines.size)
+  lines.insert(row, "Annex:")
+  expected = if row > first_sketch {
+    empty_floor_at(row + 1, "Annex")
+  } else {
+    "line {row + 1}, column 1: a drawing needs a line above it such as: sketch Main hall"
+  }
+
+  expect mistake_in_file(lines.join("\n")) == expected
+}
+
+test "an empty floor doesn't hide another mistake in its own line, or in a line above it" {
+  expect mistake_in("Up : =\nUP :") == "line 4, column 1: this sketch already has a floor UP"
+  expect mistake_in("Platform level :") == "line 3, column 1: a statement has no colon at its end"
+  expect mistake_in("Up : \t") == "line 3, column 6: tabs and control characters aren't allowed"
+  expect mistake_in("Up : \u{a0}") == "line 3, column 6: \"\u{a0}\" isn't a mark of a sketch"
+  expect mistake_in("Up : ?\nRoof :") == "line 3, column 6: \"?\" isn't a mark of a sketch"
+  expect mistake_in("Roof :\nAttic :\nUp : ?") == empty_floor_at(3, "Roof")
+}
+
+test "one mark that passes is enough for a floor" {
+  expect drawn("1 : <|A\n2 :  |\n3 : <|").equipment[0].passes == ["2"]
+  mark = each("#", "^", "v", "/", "\\")
+  expect drawn("1 : =\n  : {mark}A\n2 : {mark}\n3 : =").equipment.size == 1
+}
+
+test "a row with no name and nothing drawn is a gap" {
+  gap = each(":", "  :", "  :    ", "\u{a0} : ")
+  expect area_labels("1 : (a)\n{gap}\n{gap}\n2 : (b)") == ["a (1)", "b (2)"]
+}
+
 test "the two sides need different names, or no heading could be followed" {
   expect mistake_in("sides west {each("west", "West")}")
     == "line 3, column 1: the two sides need different names"
