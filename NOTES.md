@@ -13,8 +13,6 @@ that the owner may want to change.
 - **May an outage's reason mention other equipment?** We say yes, since it may name an alternative,
   as in `A: use B`. But then `A: flooded, and so is S1` leaves S1 open, and a route may use it. The
   safer choice is to refuse every such reason. Each answer lists what it took to be closed.
-- **May a floor have nothing drawn on it?** We say yes, as in `Roof :`. But then `Annex:`, written
-  in place of `sketch Annex`, is taken for one, and what follows gets the last sketch's sides.
 
 ## Rules that must always hold
 1. An elevator never serves a floor that its shaft merely passes through, and never opens on a side
@@ -28,6 +26,7 @@ that the owner may want to change.
    what blocks it.
 6. An elevator is named as a risk exactly when its failure would leave no route.
 7. A sketch or an outage that can't be understood is refused, and never guessed at.
+8. No line of my station file is ever taken for a floor unless something is drawn on it.
 
 ## Other rules
 - Names of places and floors, and tags outside a drawing, are matched whatever their case.
@@ -45,11 +44,14 @@ that the owner may want to change.
   There may be more blocks behind it, even one that's also listed, such as a closed elevator that
   some stairs lead to another door of.
 - A shaft that passes a floor with no door is only pointed out if the goal is on that floor.
-- Only the first mistake in a file is reported.
+- Only the first mistake in a file is reported. Each line is checked for itself, as for an empty
+  floor, before the places, equipment and measurements are checked against each other.
 - `platforms` exits with 1 if a way in or out has no route today, and not for a risk.
 - An outage's reason closes nothing, even if it mentions other equipment. The line is refused if
   that name stands alone or comes before a colon, as in `A: flooded, S1` or `A: flooded (S1: wet)`.
 - A line such as `platform Platform 1:` or `Sketch Annex: (north wing)` is refused, and isn't taken
-  for a floor. So a floor with nothing drawn can't have a name such as `Platform level`.
+  for a floor.
+- A named row with nothing drawn is only reported as an empty floor if nothing else is wrong with
+  that line. So `Platform level :` is reported as a statement with a colon.
 - A sketch's two sides have different names.
 - If `--from` or `--to` is given twice, the last one counts. The answer says which was used.

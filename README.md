@@ -99,6 +99,12 @@ line up as they do on the screen, so tabs aren't allowed. An *area* is an unbrok
 floor. Each piece of equipment has a *tag* of capital letters and digits. On a line that runs between
 floors, write the tag right after one of its marks.
 
+A floor needs at least one mark, even if it's just a shaft that passes. So `Roof :` is refused, and
+so is a slip such as `Annex:` for `sketch Annex`. A row with no name and nothing drawn is a gap. But
+a heading with a remark, such as `Annex: (north wing)`, can't be told from a floor with one place on
+it. It's read as one, and the rows below it stay in the sketch above, with that sketch's sides.
+`areas` shows how it was read.
+
 | Mark | Means |
 |-|-|
 | `===` | Floor. A gap is a wall or a drop |
@@ -140,6 +146,7 @@ change that's made to it. [as_drawn.stet](src/as_drawn.stet) has the exact terms
   A passage joins two ends that have its tag, on floors of the same name.
 - No stairs, escalator, ramp, gate or passage that's drawn is left out.
 - Each piece has a tag that's written on it, and no two tags match.
+- No row is taken for a floor unless it has a mark on it.
 
 The proof starts from the marks and areas. Turning the text into those is only tested, and so are
 recording widths, slopes, places and sides, and which drawings are refused. That a tag has only

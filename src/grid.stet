@@ -39,7 +39,9 @@ pub type Grid {
 }
   // No line of the file is taken for a floor unless something is drawn on it.
   claim every row in @rows {
-    if row.floor is not none { any cell in row.cells { cell.mark != :blank } }
+    if row.floor is not none {
+      any cell in row.cells { cell.mark != :blank }
+    }
   }
 
 pub fn Grid.new() -> Grid { Grid {} }
@@ -127,6 +129,14 @@ pub fn Grid.add_row(edit self, sketch: Size, margin: Str, drawing: Str) {
     if token.label is some(kind) { @labels.push(Label { kind, text: token.text, at, width }) }
     if token.label == :place { @areas[@areas.size - 1].place_names.push(token.text) }
     rest = rest[token.source.size..]
+  }
+
+  // A mistyped statement, such as "Annex:", would be lost if it were taken for a floor.
+  if row.floor is some(floor) and row.cells.all(cell => cell.mark == :blank) {
+    fail Mistake.in_row(
+      @rows.size,
+      "nothing is drawn on floor {floor}. Draw it, or correct or remove this line",
+    )
   }
 
   @rows.push(row)

@@ -118,8 +118,8 @@ test "no statement is lost by a colon after it, however it's written" {
     == "line 6, column 1: a statement has no colon at its end"
 }
 
-test "a floor may still be named like a statement, or have nothing drawn" {
-  expect area_labels("platform level : (a)\nRoof :") == ["a (platform level)"]
+test "a floor may still be named like a statement" {
+  expect area_labels("platform level : (a)") == ["a (platform level)"]
   row = each("Platform : (b)", "Entrance hall : (Hall)", "Station hall : (b)", "Entrance a : (b)=")
   expect area_labels("1 : (a)\n{row}").size == 2
 }
@@ -166,6 +166,10 @@ test "one mark that passes is enough for a floor" {
 test "a row with no name and nothing drawn is a gap" {
   gap = each(":", "  :", "  :    ", "\u{a0} : ")
   expect area_labels("1 : (a)\n{gap}\n{gap}\n2 : (b)") == ["a (1)", "b (2)"]
+}
+
+test "a heading with a remark can't be told from a floor with one place" {
+  expect area_labels("1 : (a)\nAnnex: (north wing)") == ["a (1)", "north wing (Annex)"]
 }
 
 test "the two sides need different names, or no heading could be followed" {
