@@ -1,18 +1,7 @@
 # Notes
 
 ## Open questions
-SPEC.md is a brief, so the sketch format and the command line are ours. These choices are the ones
-that the owner may want to change.
-
-- **Can people walk past a shaft?** A side view can't tell. We say no, unless the sketch draws the
-  floor going around it, because a guess could send someone to a wall.
-- **What counts as cutting off a platform?** Losing the way in from every entrance, or the way out
-  to every entrance. Escalators and gates can be one-way, so the two are judged separately.
-- **Which route is best?** Sketches aren't to scale, so it's the one that uses the fewest pieces of
-  equipment, and not the shortest walk.
-- **May an outage's reason mention other equipment?** We say yes, since it may name an alternative,
-  as in `A: use B`. But then `A: flooded, and so is S1` leaves S1 open, and a route may use it. The
-  safer choice is to refuse every such reason. Each answer lists what it took to be closed.
+None.
 
 ## Rules that must always hold
 1. An elevator never serves a floor that its shaft merely passes through, and never opens on a side
@@ -29,6 +18,10 @@ that the owner may want to change.
 8. No line of my station file is ever taken for a floor unless something is drawn on it.
 
 ## Other rules
+- A shaft divides a floor, unless the floor is drawn going around it.
+- The way in to a platform and the way out are judged separately. A platform is cut off if it loses
+  the way in from every entrance, or the way out to every entrance.
+- The best route has the fewest pieces of equipment, however long the walk is.
 - Names of places and floors, and tags outside a drawing, are matched whatever their case.
 - A place's name and a tag are each used once in a station, and a floor's name once in a sketch.
 - Sketches are joined only by passages. Floors of the same name aren't, and entrances aren't joined
@@ -47,8 +40,9 @@ that the owner may want to change.
 - Only the first mistake in a file is reported. Each line is checked for itself, as for an empty
   floor, before the places, equipment and measurements are checked against each other.
 - `platforms` exits with 1 if a way in or out has no route today, and not for a risk.
-- An outage's reason closes nothing, even if it mentions other equipment. The line is refused if
-  that name stands alone or comes before a colon, as in `A: flooded, S1` or `A: flooded (S1: wet)`.
+- An outage's reason may mention other equipment, since notices often name an alternative, and it
+  closes nothing. The line is refused if that name stands alone or comes before a colon, as in
+  `A: flooded, S1` or `A: flooded (S1: wet)`.
 - A line such as `platform Platform 1:` or `Sketch Annex: (north wing)` is refused, and isn't taken
   for a floor.
 - A named row with nothing drawn is only reported as an empty floor if nothing else is wrong with

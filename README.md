@@ -71,7 +71,10 @@ change a drawing.
 | `--closed A,E1` | this equipment |
 | `--outages FILE` | the equipment in the file, whose lines look like `A, E1: flooded`. The reason is optional |
 
-These can be repeated, and every one is heeded, so the widest width and the gentlest slope count.
+In an outage file, only the names before the colon are closed. A reason may mention other equipment,
+such as an alternative, so `A: flooded, and so is S1` leaves S1 open.
+
+These options can be repeated, and each is heeded, so the widest width and the gentlest slope count.
 The exit code is 0 if there's access, 1 if a route doesn't exist, 2 if the input is refused, and 3
 if the output couldn't be written. A pipe that's closed early ends it quietly, with 141.
 

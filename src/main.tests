@@ -198,6 +198,27 @@ test "nobody is sent down stairs that were listed after another outage's reason"
   })
 }
 
+test "an outage's reason may name the elevator to use instead" with scenarios {
+  expected = """
+    Quayside: from Yard to Platform 2
+    Needs: step-free
+    Closed: elevator A (flooded, so use B instead)
+
+    1. Start at Yard (Lane).
+    2. Go right to elevator B. Enter by its left door, ride down to Bay, and leave by the same door.
+    3. Go left to Platform 2.
+
+    This journey is cut off if elevator B fails.
+
+    """
+  with_tool(() => {
+    write_file("quayside", quayside)
+    write_file("today", "A: flooded, so use B instead\n")
+    expect run_command("route quayside --from Yard --to 'Platform 2' --step-free --outages today")
+      == CommandResult { stdout: expected }
+  })
+}
+
 test "an end that's left out is whichever entrance suits best" with scenarios {
   with_tool(() => {
     expect run_command("route harbour --to 'Platform 2' --step-free").stdout

@@ -60,7 +60,8 @@ test "nothing is left open that has its own reason, whatever is around its name"
 }
 
 test "a reason may mention other equipment, which stays open" {
-  reason = each("use B, or C", "note: use B", "due at 14:00", "see ticket B:17")
+  reason =
+    each("use B, or C", "flooded, and so is B", "note: use B", "due at 14:00", "see ticket B:17")
   expect listed("A: {reason}") == "A={reason}"
 }
 
