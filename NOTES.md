@@ -1,7 +1,9 @@
 # Notes
 
 ## Open questions
-None.
+- Should `A: flooded, S1 [until 2027-03-06 14:00]` be refused? It looks like two outages run
+  together, and would leave S1 open, just as `A: flooded, S1` would. It's refused with `--at`.
+  Without `--at` it's still accepted, since answers that don't use times mustn't change.
 
 ## Rules that must always hold
 1. An elevator never serves a floor that its shaft merely passes through, and never opens on a side
@@ -16,6 +18,11 @@ None.
 6. An elevator is named as a risk exactly when its failure would leave no route.
 7. A sketch or an outage that can't be understood is refused, and never guessed at.
 8. No line of my station file is ever taken for a floor unless something is drawn on it.
+9. Nothing on a route is closed during the visit, or while I'm told that its directions hold.
+10. The next time that I'm given has a route, and no minute between `--at` and it has one. I'm only
+    told that there's none in 365 days when that's so.
+11. Without periods, `--at` or `--allow`, no answer depends on a time. The computer's clock is never
+    read.
 
 ## Other rules
 - A shaft divides a floor, unless the floor is drawn going around it.
@@ -39,10 +46,16 @@ None.
 - A shaft that passes a floor with no door is only pointed out if the goal is on that floor.
 - Only the first mistake in a file is reported. Each line is checked for itself, as for an empty
   floor, before the places, equipment and measurements are checked against each other.
-- `platforms` exits with 1 if a way in or out has no route today, and not for a risk.
+- `platforms` exits with 1 if a way in or out has no route for the visit, and not for a risk.
 - An outage's reason may mention other equipment, since notices often name an alternative, and it
   closes nothing. The line is refused if that name stands alone or comes before a colon, as in
-  `A: flooded, S1` or `A: flooded (S1: wet)`.
+  `A: flooded, S1` or `A: flooded (S1: wet)`. With `--at`, so is a name that stands alone with a
+  period.
+- Spaces may go around a period's brackets, or be left out. Inside them, the words are in lower case
+  with one space between each two.
+- A repeated `--at` or `--allow` has to be well formed each time, though only the last counts.
+- A visit may end in the year 3000, and a next time or a closing may be given in it, though `--at`
+  and periods can't name that year.
 - A line such as `platform Platform 1:` or `Sketch Annex: (north wing)` is refused, and isn't taken
   for a floor.
 - A named row with nothing drawn is only reported as an empty floor if nothing else is wrong with
