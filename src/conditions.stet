@@ -2,6 +2,7 @@
 import ./measures { Slope, Width }
 import ./outages { Outages }
 import ./station { Equipment, Kind }
+import ./times { Span }
 
 pub data Needs {
   step_free: Bool = false,
@@ -10,7 +11,7 @@ pub data Needs {
   steepest: Slope? = none,
 }
 
-pub data Conditions { needs: Needs = Needs {}, outages: Outages = Outages() }
+pub data Conditions { needs: Needs = Needs {}, outages: Outages = Outages(), visit: Span? = none }
 
 // A reason that a piece of equipment can't be used.
 pub type Barrier =

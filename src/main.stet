@@ -12,6 +12,7 @@ import ./reader
 import ./reports { End, Report }
 import ./station { Equipment, Kind, Role, Station }
 import ./survey
+import ./times { Allowance, Span, Time }
 
 // Finds routes through a station that's drawn in cross section.
 type Command =
@@ -26,7 +27,9 @@ data Situation {
   steepest: List<Slope>,    // use no ramp steeper than this, as in 1:12
   closed: List<Text>,       // equipment that's closed, as in A,E1
   outages: List<cli.File>,  // a file that lists closed equipment
-}
+  at: List<Time>,           // when the passenger sets off, as in "2027-03-06 21:30"
+  allow: List<Allowance>,   // how long they need, as in 45min (default: 30min)
+} where allow.is_empty() or not at.is_empty(), "--allow needs --at"
 
 data Ends {
   from: Text?,  // where the passenger is (default: the best entrance)
@@ -39,10 +42,18 @@ Situation is cli.Cli {
   avoid as "--avoid KIND",
   width as "--width WIDTH",
   steepest as "--steepest SLOPE",
-  closed as "--closed TAGS"
+  closed as "--closed TAGS",
+  at as "--at TIME",
+  allow as "--allow MINUTES"
 }
 
 Ends is cli.Cli { from as "--from PLACE", to as "--to PLACE" }
+
+// The options are lists so that a slip is refused even in one that's overridden.
+fn Situation.visit(self) -> Span? {
+  from = (try @at.last()).minute
+  Span { from, until: from + (@allow.last() else times.default_allowance).minutes }
+}
 
 // Input that can't be used, with the message for the user.
 data Refusal { message: Text }
@@ -167,7 +178,7 @@ fn load_conditions(station: Station, situation: Situation) -> Conditions {
     steepest: situation.steepest.max_by(slope => slope.run),
   }
 
-  Conditions { needs, outages: load_outages(station, situation) }
+  Conditions { needs, outages: load_outages(station, situation), visit: situation.visit() }
 }
 
 fn run(command: Command) -> Report {

@@ -431,6 +431,34 @@ test "areas refuses needs and outages, since it would ignore them" with scenario
   })
 }
 
+// Visits and timed closures
+
+test "an answer says when the visit is, which lasts 30 minutes by default" with scenarios {
+  command = each("route harbour --to 'Platform 1'", "platforms harbour")
+  with_tool(() => {
+    expect run_command("{command} --at '2027-03-06 21:30'").stdout.contains(
+      "\nNeeds: none given\nWhen: 2027-03-06 21:30 until 2027-03-06 22:00\nClosed: nothing\n"
+    )
+    expect run_command(
+      "{command} --allow 5min --at '2027-03-06 21:30' --at '2027-12-31 23:45' --allow 1440min"
+    ).stdout.contains("\nWhen: 2027-12-31 23:45 until 2028-01-01 23:45\n")
+  })
+}
+
+test "a visit that can't be understood is refused, and the option is named" with scenarios {
+  with_tool(() => {
+    expect run_command("platforms harbour --allow 45min")
+      == refused("--allow needs --at (see --help)")
+    bad_time = each("--at '2027-02-29 12:00'", "--at noon --at '2027-03-06 21:30'")
+    expect run_command("platforms harbour {bad_time}") == refused(
+      "--at must be a time such as \"2027-03-06 21:30\", in the years 2000 to 2999 (see --help)"
+    )
+    expect run_command("platforms harbour --at '2027-03-06 21:30' --allow 1441min")
+      == refused("--allow must be from 1min to 1440min, as in 45min (see --help)")
+    expect run_command("areas harbour --at '2027-03-06 21:30'").exit_code == 2
+  })
+}
+
 // Generated stations, from the command line to what's printed
 
 data Pick { floor: Floor, slot: u8 }

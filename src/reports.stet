@@ -90,7 +90,8 @@ fn describe_conditions(station: Station, conditions: Conditions) -> Text {
   })
 
   outages = if closed.is_empty() { "nothing" } else { closed.join(", ") }
-  "Needs: {describe_needs(conditions.needs)}\nClosed: {outages}\n"
+  when = conditions.visit.map(visit => "When: {visit}\n") else ""
+  "Needs: {describe_needs(conditions.needs)}\n{when}Closed: {outages}\n"
 }
 
 fn describe_needs(needs: Needs) -> Text {
