@@ -1,6 +1,6 @@
 // Decides which equipment a passenger can use.
 import ./measures { Slope, Width }
-import ./outages { Outages }
+import ./plans { Outages, Plan }
 import ./station { Equipment, Kind }
 import ./times { Span }
 
@@ -11,7 +11,13 @@ pub data Needs {
   steepest: Slope? = none,
 }
 
-pub data Conditions { needs: Needs = Needs {}, outages: Outages = Outages(), visit: Span? = none }
+pub data Conditions {
+  needs: Needs = Needs {},
+  // What the plan closes during the visit. Only this decides what the passenger can use.
+  outages: Outages = Outages(),
+  plan: Plan = [],
+  visit: Span? = none,
+}
 
 // A reason that a piece of equipment can't be used.
 pub type Barrier =

@@ -7,7 +7,9 @@ import ./dead_ends
 import ./journeys
 import ./measures { Slope, Width }
 import ./mistakes { Mistake }
-import ./outages { Outages }
+import ./outages
+import ./periods { Period }
+import ./plans { Plan }
 import ./reader
 import ./reports { End, Report }
 import ./station { Equipment, Kind, Role, Station }
@@ -89,38 +91,50 @@ fn find_end(station: Station, given: Text?) -> End {
   End.at(place)
 }
 
-spec fn has_closed_list(station: Station, closed: Outages, names: Str) -> Bool {
+spec fn has_closed_list(station: Station, plan: Plan, names: Str) -> Bool {
   every piece in station.equipment {
-    if outages.is_in_list(piece, names) { closed.has(piece.tag) }
+    if outages.is_in_list(piece, names) { plans.lists(plan, piece.tag, :always) }
   }
 }
 
-// The file has been read, and everything that it named is closed.
-spec fn has_closed_file(station: Station, closed: Outages, file: cli.File) -> Bool {
+// The file has been read, and everything that it named is closed for its line's period.
+spec fn has_closed_file(station: Station, plan: Plan, file: cli.File) -> Bool {
   any io.read_text(path, _) returned source {
     path == file.path() and every piece in station.equipment {
-      if outages.is_in_file(piece, source) { closed.has(piece.tag) }
+      every period: Period {
+        if outages.is_in_file(piece, period, source) { plans.lists(plan, piece.tag, period) }
+      }
     }
   }
 }
 
-spec fn has_closed_all(station: Station, closed: Outages, situation: Situation) -> Bool {
-  (every file in situation.outages { has_closed_file(station, closed, file) })
-    and every names in situation.closed { has_closed_list(station, closed, names) }
+spec fn has_closed_all(station: Station, plan: Plan, situation: Situation) -> Bool {
+  (every file in situation.outages { has_closed_file(station, plan, file) })
+    and every names in situation.closed { has_closed_list(station, plan, names) }
 }
 
-// The equipment is in one of the lists, or in one of the files as it was read.
-spec fn is_named(piece: Equipment, situation: Situation) -> Bool {
-  (any names in situation.closed { outages.is_in_list(piece, names) })
+// The equipment is in one of the lists, or has this period in one of the files as it was read.
+spec fn is_named(piece: Equipment, period: Period, situation: Situation) -> Bool {
+  period == :always and (any names in situation.closed { outages.is_in_list(piece, names) })
     or any io.read_text(path, _) returned source {
-      outages.is_in_file(piece, source) and any file in situation.outages { path == file.path() }
+      outages.is_in_file(piece, period, source)
+        and any file in situation.outages { path == file.path() }
     }
 }
 
-spec fn has_closed_no_more(station: Station, closed: Outages, situation: Situation) -> Bool {
+spec fn has_closed_no_more(station: Station, plan: Plan, situation: Situation) -> Bool {
   every piece in station.equipment {
-    if closed.has(piece.tag) { is_named(piece, situation) }
+    every period: Period {
+      if plans.lists(plan, piece.tag, period) { is_named(piece, period, situation) }
+    }
   }
+}
+
+// The visit starts at the last --at, and is as long as the last --allow or else 30 minutes.
+spec fn is_visit_of(situation: Situation, visit: Span?) -> Bool {
+  span = visit else return situation.at.is_empty()
+  situation.at.last()?.minute == span.from
+    and span.until - span.from == (situation.allow.last()?.minutes else 30)
 }
 
 spec fn is_widest(chosen: Width?, given: [Width]) -> Bool {
@@ -133,41 +147,49 @@ spec fn is_gentlest(chosen: Slope?, given: [Slope]) -> Bool {
   given.has(slope) and every other in given { other.run <= slope.run }
 }
 
-// The conditions have every need and every outage that the command line gave, and no others.
+// The conditions have every need and every outage that the command line gave, and no others, and
+// its visit.
 spec fn is_heeded(station: Station, command: Command, conditions: Conditions) -> Bool {
   command is :route(_, _, situation) | :platforms(_, situation)
     and conditions.needs.step_free == situation.step_free
     and conditions.needs.avoids == situation.avoid
     and is_widest(conditions.needs.width, situation.width)
     and is_gentlest(conditions.needs.steepest, situation.steepest)
-    and has_closed_all(station, conditions.outages, situation)
-    and has_closed_no_more(station, conditions.outages, situation)
+    and has_closed_all(station, conditions.plan, situation)
+    and has_closed_no_more(station, conditions.plan, situation)
+    and is_visit_of(situation, conditions.visit)
+    and plans.are_outages_of(conditions.plan, conditions.visit, conditions.outages)
 }
 
-fn load_outages(station: Station, situation: Situation) -> Outages {
+fn load_plan(station: Station, situation: Situation) -> Plan {
   claim if succeeds { has_closed_all(station, result, situation) }
   claim if succeeds { has_closed_no_more(station, result, situation) }
 
-  var closed = Outages()
+  var plan = Plan()
   for at, file in situation.outages {
-    invariant every done in situation.outages[..at] { has_closed_file(station, closed, done) }
-    invariant has_closed_no_more(station, closed, situation)
+    invariant every done in situation.outages[..at] { has_closed_file(station, plan, done) }
+    invariant has_closed_no_more(station, plan, situation)
 
     source = read_text(file)
-    outages.close_listed(edit closed, station, source) catch mistake {
+    outages.close_listed(
+      edit plan,
+      station,
+      source,
+      has_visit: not situation.at.is_empty(),
+    ) catch mistake {
       fail refusal_for(file, mistake)
     }
   }
 
   for at, names in situation.closed {
-    invariant every file in situation.outages { has_closed_file(station, closed, file) }
-    invariant every done in situation.closed[..at] { has_closed_list(station, closed, done) }
-    invariant has_closed_no_more(station, closed, situation)
+    invariant every file in situation.outages { has_closed_file(station, plan, file) }
+    invariant every done in situation.closed[..at] { has_closed_list(station, plan, done) }
+    invariant has_closed_no_more(station, plan, situation)
 
-    outages.close(edit closed, station, names) catch e { fail Refusal { message: "--closed: {e}" } }
+    outages.close(edit plan, station, names) catch e { fail Refusal { message: "--closed: {e}" } }
   }
 
-  closed
+  plan
 }
 
 fn load_conditions(station: Station, situation: Situation) -> Conditions {
@@ -178,7 +200,9 @@ fn load_conditions(station: Station, situation: Situation) -> Conditions {
     steepest: situation.steepest.max_by(slope => slope.run),
   }
 
-  Conditions { needs, outages: load_outages(station, situation), visit: situation.visit() }
+  plan = load_plan(station, situation)
+  visit = situation.visit()
+  Conditions { needs, outages: plans.outages_during(plan, visit), plan, visit }
 }
 
 fn run(command: Command) -> Report {

@@ -459,6 +459,55 @@ test "a visit that can't be understood is refused, and the option is named" with
   })
 }
 
+const works = """
+  E1: step chain, engineer due at 14:00
+  B [until 2027-03-06 14:00]: door fault
+  elevator B, E3 [from 2027-03-06 22:00 until 2027-03-07 05:00]: rope change
+  A [daily from 23:30 until 05:45]: locked at night
+
+  """
+
+const wheelchair = "--step-free --width 75cm --outages works"
+const to_platform_1 = "route harbour --from 'High Street' --to 'Platform 1' {wheelchair}"
+
+test "a route goes around what's closed during the visit" with scenarios {
+  expected = """
+    Harbour Road: from any entrance to Platform 2
+    Needs: step-free, a clear width of 75cm
+    When: 2027-03-07 02:00 until 2027-03-07 02:30
+    Closed: elevator A (locked at night), escalator E1 (step chain, engineer due at 14:00), elevator B (rope change), escalator E3 (rope change)
+
+    1. Start at Dock Lane (Quay).
+    2. Go south to ramp R1. Follow it down to Concourse.
+    3. Go south to gate G3. Pass through it.
+    4. Go south to elevator C. Enter by its south door, ride down to Tracks, and leave by the opposite door.
+    5. Go south to Platform 2.
+
+    This journey is cut off if elevator C fails.
+
+    """
+  with_tool(() => {
+    write_file("works", works)
+    expect run_command("route harbour --to 'Platform 2' {wheelchair} --at '2027-03-07 02:00'")
+      == CommandResult { stdout: expected }
+  })
+}
+
+test "a period is refused without --at, or if its date doesn't exist" with scenarios {
+  with_tool(() => {
+    write_file("works", works)
+    expect run_command(to_platform_1) == refused(
+      "works: line 2, column 1: this outage has a period, so give the time of the visit with --at"
+    )
+
+    write_file("works", "E1\nB [from 2027-02-27 22:00 until 2027-02-29 05:00]: rope change\n")
+    expect run_command("{to_platform_1} --at '2027-03-06 12:00'") == refused(
+      "works: line 2, column 1: a period needs a time such as 2027-03-06 21:30 that exists, "
+        + "in the years 2000 to 2999"
+    )
+  })
+}
+
 // Generated stations, from the command line to what's printed
 
 data Pick { floor: Floor, slot: u8 }

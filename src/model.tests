@@ -7,7 +7,7 @@ import ./generated { Fixture, Fixtures, Floor, Spot }
 import ./journeys { Journey }
 import ./measures { Slope, Width }
 import ./moves { Passenger, distances, tags_of }
-import ./outages { Outages }
+import ./plans { Outages }
 import ./reader
 import ./station { Station }
 

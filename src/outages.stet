@@ -1,11 +1,10 @@
-// Reads what's closed today. A name that isn't known is refused, since passing over a slip of the
-// keys would leave the real equipment open.
+// Reads what's closed, and when. A name that isn't known is refused, since passing over a slip of
+// the keys would leave the real equipment open.
 import unicode
 import ./mistakes { Mistake }
+import ./periods { InvalidPeriod, Period }
+import ./plans { Closure, Plan }
 import ./station { Equipment, Station }
-
-// Why each piece of equipment is closed, by its tag. The reason is empty if nobody gave one.
-pub type Outages = Map<Text, Text>
 
 const phrase_ends = ascii_set(",;")
 
@@ -20,21 +19,35 @@ pub spec fn is_in_list(piece: Equipment, names: Str) -> Bool {
   any part in names.split(',') { piece.is_called(unicode.trim(part)) }
 }
 
-// A line that isn't a comment lists this equipment before any colon.
-pub spec fn is_in_line(piece: Equipment, line: Str) -> Bool {
-  not line.is_blank() and not line.trim().starts_with("//") and is_in_list(piece, line.cut(':').0)
+// A line that isn't a comment lists this equipment before any bracket or colon, and has this
+// period.
+pub spec fn is_in_line(piece: Equipment, period: Period, line: Str) -> Bool {
+  not line.is_blank()
+    and not line.trim().starts_with("//")
+    and is_in_list(piece, line.cut(':').0.cut('[').0)
+    and read_ending(line) returns ending
+    and ending.period == period
 }
 
-pub spec fn is_in_file(piece: Equipment, source: Str) -> Bool {
-  any line in source.lines() { is_in_line(piece, line) }
+pub spec fn is_in_file(piece: Equipment, period: Period, source: Str) -> Bool {
+  any line in source.lines() { is_in_line(piece, period, line) }
 }
 
 // Closes everything in a list of names.
-pub fn close(edit outages: Outages, station: Station, names: Str, reason: Str = "") {
-  // All that's named is closed, nothing else is, and nothing is opened again.
+pub fn close(
+  edit plan: Plan,
+  station: Station,
+  names: Str,
+  period: Period = :always,
+  reason: Str = "",
+) {
+  // All that's named is closed for this period, nothing else is, and nothing is opened again.
   claim if succeeds {
     every piece in station.equipment {
-      outages.has(piece.tag) == ((old outages).has(piece.tag) or is_in_list(piece, names))
+      every when: Period {
+        plans.lists(plan, piece.tag, when)
+          == (plans.lists(old plan, piece.tag, when) or when == period and is_in_list(piece, names))
+      }
     }
   }
 
@@ -43,41 +56,48 @@ pub fn close(edit outages: Outages, station: Station, names: Str, reason: Str = 
     any piece in station.equipment { piece.is_called(unicode.trim(part)) }
   }
 
+  var tags = Set<Text>()
   parts = names.split(',').list()
   for at, part in parts {
     invariant every piece in station.equipment {
-      outages.has(piece.tag)
-        == ((old outages).has(piece.tag)
-          or any done in parts[..at] { piece.is_called(unicode.trim(done)) })
+      tags.has(piece.tag) == any done in parts[..at] { piece.is_called(unicode.trim(done)) }
     }
 
     name = unicode.trim(part)
     piece = station.find_equipment(name) else fail UnknownEquipment { name }
-    edit known_reason = outages.get_or_insert(piece.tag, "")
-    if known_reason.is_empty() { known_reason = reason }
+    tags.add(piece.tag)
   }
+
+  plan.push(Closure { tags, period, reason })
 }
 
-// Each line of the file is a list of names, and then perhaps a colon and a reason.
-pub fn close_listed(edit outages: Outages, station: Station, source: Str) {
+// Each line of the file is a list of names, perhaps a period in brackets, and perhaps a colon and a
+// reason. A period is refused unless there's a visit to compare it with.
+pub fn close_listed(edit plan: Plan, station: Station, source: Str, has_visit: Bool) {
   claim if succeeds {
     every piece in station.equipment {
-      outages.has(piece.tag) == ((old outages).has(piece.tag) or is_in_file(piece, source))
+      every when: Period {
+        plans.lists(plan, piece.tag, when)
+          == (plans.lists(old plan, piece.tag, when) or is_in_file(piece, when, source))
+      }
     }
   }
 
   lines = source.lines()
   for row, line in lines {
     invariant every piece in station.equipment {
-      outages.has(piece.tag)
-        == ((old outages).has(piece.tag) or any done in lines[..row] { is_in_line(piece, done) })
+      every when: Period {
+        plans.lists(plan, piece.tag, when)
+          == (plans.lists(old plan, piece.tag, when)
+            or any done in lines[..row] { is_in_line(piece, when, done) })
+      }
     }
 
     mistakes.check_printable(row, line)
     if mistakes.is_blank_or_comment(line) { continue }
 
-    (names, reason) = line.cut(':')
-    if find_second_outage(station, reason else "") is some(name) {
+    ending = read_ending(line) catch invalid { fail Mistake.in_row(row, "{invalid}") }
+    if find_second_outage(station, ending.reason, has_visit) is some(name) {
       fail Mistake.in_row(
         row,
         "{name} is in this line's reason, and so would stay open. "
@@ -85,19 +105,50 @@ pub fn close_listed(edit outages: Outages, station: Station, source: Str) {
       )
     }
 
-    close(edit outages, station, names, unicode.trim(reason else "")) catch unknown {
+    close(
+      edit plan,
+      station,
+      names_in(line),
+      ending.period,
+      unicode.trim(ending.reason),
+    ) catch unknown {
       fail Mistake.in_row(row, "{unknown}")
+    }
+
+    if ending.period != :always and not has_visit {
+      fail Mistake.in_row(row, "this outage has a period, so give the time of the visit with --at")
     }
   }
 }
 
+fn names_in(line: Str) -> Str { line.cut(':').0.cut('[').0 }
+
+// What follows a line's names.
+pub data Ending { period: Period, reason: Str }
+
+// A period has colons of its own, and a reason may have brackets, so what matters is which of the
+// two comes first.
+pub fn read_ending(line: Str) -> Ending {
+  claim if not line.cut(':').0.has('[') { succeeds and result.period == :always }
+
+  (before_colon, after_colon) = line.cut(':')
+  if not before_colon.has('[') {
+    return Ending { period: :always, reason: after_colon else "" }
+  }
+
+  (period, some(rest)) = line[names_in(line).size + 1..].cut(']') else fail InvalidPeriod.form
+  (gap, reason) = rest.cut(':')
+  if not unicode.trim(gap).is_empty() { fail InvalidPeriod.form }
+
+  Ending { period: periods.read_period(period), reason: reason else "" }
+}
+
 // In "A: flooded, S1" or "A: flooded, S1: wet paint", S1 would be read as part of A's reason, and
-// would stay open.
-fn find_second_outage(station: Station, reason: Str) -> Text? {
+// would stay open. Where periods are in use, so would an S1 that has one.
+fn find_second_outage(station: Station, reason: Str, has_visit: Bool) -> Text? {
   for phrase in reason.split_in(phrase_ends) {
-    if station.find_equipment(unicode.trim(phrase.cut(':').0)) is some(piece) {
-      return piece.name()
-    }
+    name = if has_visit and reads_as_a_line(phrase) { names_in(phrase) } else { phrase.cut(':').0 }
+    if station.find_equipment(unicode.trim(name)) is some(piece) { return piece.name() }
 
     for heading in headings_in(phrase) {
       words = words_in(heading)
@@ -111,6 +162,11 @@ fn find_second_outage(station: Station, reason: Str) -> Text? {
   }
 
   none
+}
+
+fn reads_as_a_line(phrase: Str) -> Bool {
+  _ = read_ending(phrase) catch _ { return false }
+  true
 }
 
 // What comes before each colon, apart from one that a digit follows, as in 14:00.

@@ -1,11 +1,15 @@
 import ./drawings { drawn }
+import ./plans { Outages }
+import ./times { Span, Time }
 
-fn listed(source: Str) -> Text {
-  var outages = Outages()
-  close_listed(edit outages, drawn("1 : =[A B C]="), source) catch e {
-    return "{e.at}: {e.message}"
-  }
+fn closed_by(source: Str, visit: Span?) -> Outages {
+  var plan = Plan()
+  close_listed(edit plan, drawn("1 : =[A B C]="), source, has_visit: visit is not none)
+  plans.outages_during(plan, visit)
+}
 
+fn listed(source: Str, visit: Span? = none) -> Text {
+  outages = closed_by(source, visit) catch e { return "{e.at}: {e.message}" }
   outages.map((tag, reason) => "{tag}={reason}").join("; ")
 }
 
@@ -40,10 +44,8 @@ test "a second outage can't hide in the first one's reason" {
 }
 
 // The file is refused, or else it closes gate B.
-fn heeds_b(source: Str) -> Bool {
-  var outages = Outages()
-  close_listed(edit outages, drawn("1 : =[A B C]="), source) catch _ { return true }
-  outages.has("B")
+fn heeds_b(source: Str, visit: Span? = none) -> Bool {
+  closed_by(source, visit).has("B") catch _ { true }
 }
 
 test "a line that closes something still does, or is refused, when it's run on to another" {
@@ -68,4 +70,72 @@ test "a reason may mention other equipment, which stays open" {
 test "ordinary words aren't taken for tags" {
   reason = each("a part is due: Monday", "jammed, a part is due", "d\u{e9}c: jammed", "a/c fault")
   expect listed("B: {reason}") == "B={reason}"
+}
+
+// Half an hour on 6 March.
+fn visit_at(clock: Str) -> Span {
+  start = Time.read("2027-03-06 {clock}") else panic("{clock} is a time")
+  Span { from: start.minute, until: start.minute + 30 }
+}
+
+test "a period closes all of a line's names for any visit that it touches" {
+  period = each("from 2027-03-06 12:00 until 2027-03-06 12:05", "daily from 12:00 until 12:05")
+  line = "a, gate B [{period}]: due at 14:00"
+  expect listed(line, visit_at(each("11:31", "11:45", "12:04"))) == "A=due at 14:00; B=due at 14:00"
+  expect listed(line, visit_at(each("11:30", "12:05"))) == ""
+}
+
+test "spaces around a period don't matter, and nor does a missing reason" {
+  gap = each("", " ", " \u{a0}")
+  line = "A{gap}[until 2027-03-06 14:00]{gap}"
+  expect listed(line + each("", ":"), visit_at("12:00")) == "A="
+  expect listed("{line}:[jammed]", visit_at("12:00")) == "A=[jammed]"
+}
+
+test "the reason is the first that's given by a line that touches the visit" {
+  source = """
+    A [until 2027-03-06 12:00]: inspection
+    A [from 2027-03-06 11:00]
+    A [from 2027-03-06 12:29]: rope change
+    A: flooded
+    """
+  expect listed(source, visit_at("11:59")) == "A=inspection"
+  expect listed(source, visit_at("12:00")) == "A=rope change"
+}
+
+test "a time inside a reason sets nothing" {
+  reason = each("jammed [until 2027-03-06 09:00]", "[from 2027-03-07 00:00]", "see [notice")
+  expect listed("A: {reason}", each<Span?>(none, visit_at("12:00"))) == "A={reason}"
+}
+
+test "nothing but a reason may follow a period" {
+  rest = each("", ": jammed", "], B", "] jammed", "]]", "] [from 2027-03-07 00:00]")
+  expect listed("C\nA [until 2027-03-06 14:00{rest}", visit_at("12:00"))
+    == "line 2, column 1: {InvalidPeriod.form}"
+}
+
+test "a period needs a visit, and the first line that has one is named" {
+  expect listed("C\nA [until 2001-01-01 00:00]\nD")
+    == "line 2, column 1: this outage has a period, so give the time of the visit with --at"
+}
+
+test "a line is checked even if its period is long past" {
+  (past, visit) = ("[until 2001-01-01 00:00]", visit_at("12:00"))
+  expect listed("A, D {past}", visit)
+    == "line 1, column 1: the station has no equipment called \"D\""
+  expect listed(past, visit) == "line 1, column 1: the station has no equipment called \"\""
+  expect listed("A {past}: jammed, B", visit).contains("gate B is in this line's reason")
+  expect listed("A {past}:\tjammed", visit).contains("tabs and control characters")
+}
+
+test "a line with a period is refused when it's run on to another" {
+  first = each("A: jammed", "A [until 2027-03-06 14:00]", "A [from 2027-03-06 09:00]: jammed")
+  second = "{each("B", "b", "gate B", "C, B")} [daily from 11:00 until 13:00]{each("", ": wet")}"
+  expect heeds_b(second, visit_at("12:00")) and heeds_b("{first}, {second}", visit_at("12:00"))
+}
+
+test "a reason that was accepted before there were periods still is, if they aren't in use" {
+  expect listed("A: jammed, B [until 2027-03-06 14:00]") == "A=jammed, B [until 2027-03-06 14:00]"
+  expect listed("A: jammed, B [north side] is open", visit_at("12:00"))
+    == "A=jammed, B [north side] is open"
 }
