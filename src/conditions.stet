@@ -19,6 +19,8 @@ pub data Conditions {
   visit: Span? = none,
 }
 
+pub spec fn Conditions.follows_plan(self) -> Bool { plans.are_outages_of(@plan, @visit, @outages) }
+
 // A reason that a piece of equipment can't be used.
 pub type Barrier =
   | has_steps

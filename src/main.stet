@@ -2,6 +2,7 @@
 import cli
 import io
 import system
+import ./closings
 import ./conditions { Conditions, Needs }
 import ./dead_ends
 import ./journeys
@@ -158,7 +159,7 @@ spec fn is_heeded(station: Station, command: Command, conditions: Conditions) ->
     and has_closed_all(station, conditions.plan, situation)
     and has_closed_no_more(station, conditions.plan, situation)
     and is_visit_of(situation, conditions.visit)
-    and plans.are_outages_of(conditions.plan, conditions.visit, conditions.outages)
+    and conditions.follows_plan()
 }
 
 fn load_plan(station: Station, situation: Situation) -> Plan {
@@ -216,6 +217,11 @@ fn run(command: Command) -> Report {
   }
 
   claim before dead_ends.find(station, conditions, _, _) { is_heeded(station, command, conditions) }
+
+  // So is how long directions last.
+  claim before closings.first_closing(station, conditions, visit, _) {
+    is_heeded(station, command, conditions) and conditions.visit == visit
+  }
 
   match command {
     :route(file, ends, situation) => {

@@ -508,6 +508,72 @@ test "a period is refused without --at, or if its date doesn't exist" with scena
   })
 }
 
+const directions_to_platform_1 = """
+  1. Start at High Street (Street).
+  2. Go east to elevator A. Enter by its west door, ride down to Concourse, and leave by the opposite door.
+  3. Go east to gate G2. Pass through it.
+  4. Go east to elevator B. Enter by its west door, ride down to Tracks, and leave by the same door.
+  5. Go west to Platform 1.
+
+  This journey is cut off if elevator A or elevator B fails.
+  """
+
+test "directions say how long they hold" with scenarios {
+  expected = """
+    Harbour Road: from High Street to Platform 1
+    Needs: step-free, a clear width of 75cm
+    When: 2027-03-06 21:30 until 2027-03-06 22:00
+    Closed: escalator E1 (step chain, engineer due at 14:00)
+
+    {directions_to_platform_1}
+    These directions hold until 2027-03-06 22:00, when elevator B closes.
+
+    """
+  with_tool(() => {
+    write_file("works", works)
+    expect run_command("{to_platform_1} --at '2027-03-06 21:30'")
+      == CommandResult { stdout: expected }
+    expect not run_command("platforms harbour {wheelchair} --at '2027-03-06 21:30'").stdout
+      .contains("hold")
+  })
+}
+
+test "a closing only counts if it's on the route, and within 24 hours of the visit" with scenarios {
+  plan = """
+    B [from 2027-03-06 09:00 until 2027-03-06 12:00]: inspection
+    G1 [from 2027-03-06 13:00]
+    G2 [from 2027-03-07 12:31]: new reader
+
+    """
+  expected = """
+    Harbour Road: from High Street to Platform 1
+    Needs: step-free, a clear width of 75cm
+    When: 2027-03-06 12:00 until 2027-03-06 12:30
+    Closed: nothing
+
+    {directions_to_platform_1}
+
+    """
+  with_tool(() => {
+    write_file("works", plan)
+    expect run_command("{to_platform_1} --at '2027-03-06 12:00'")
+      == CommandResult { stdout: expected }
+    expect run_command("{to_platform_1} --at '2027-03-06 12:01'").stdout
+      .ends_with("\nThese directions hold until 2027-03-07 12:31, when gate G2 closes.\n")
+  })
+}
+
+test "of two pieces that close together, the one that's met first is named" with scenarios {
+  with_tool(() => {
+    write_file("works", "B [daily from 23:30 until 05:45]\nA [from 2027-03-06 23:30]\n")
+    options = "{wheelchair} --at '2027-03-06 12:00'"
+    expect run_command("route harbour --from 'High Street' --to 'Platform 1' {options}").stdout
+      .ends_with("23:30, when elevator A closes.\n")
+    expect run_command("route harbour --from 'Platform 1' --to 'High Street' {options}").stdout
+      .ends_with("23:30, when elevator B closes.\n")
+  })
+}
+
 // Generated stations, from the command line to what's printed
 
 data Pick { floor: Floor, slot: u8 }

@@ -59,3 +59,21 @@ fn add_closure(edit outages: Outages, closure: Closure) {
     if known_reason.is_empty() { known_reason = closure.reason }
   }
 }
+
+// The first minute of the window at which the equipment is closed.
+pub fn first_closed_minute(plan: [Closure], tag: Str, window: Span) -> Int? {
+  claim not closes(plan, tag, window.from, result else window.until)
+  claim if result is some(minute) {
+    window.from <= minute < window.until and closes(plan, tag, minute, minute + 1)
+  }
+
+  var first: Int? = none
+  for closure in plan {
+    if not closure.tags.has(tag) { continue }
+
+    stretch = closure.period.first_stretch(window) else continue
+    if stretch.from < (first else window.until) { first = stretch.from }
+  }
+
+  first
+}

@@ -1,9 +1,11 @@
 // Writes the answers that the commands print.
+import ./closings
 import ./conditions { Conditions, Needs }
 import ./directions
 import ./explanations
 import ./journeys { Journey }
 import ./station { Place, Station }
+import ./times { Time }
 
 // `has_access` is false if the text says that some place can't be reached.
 pub data Report { text: Text, has_access: Bool }
@@ -31,6 +33,8 @@ fn journey_between(from: End, to: End) -> Journey {
 }
 
 pub fn route_report(station: Station, conditions: Conditions, from: End, to: End) -> Report {
+  proved require conditions.follows_plan()
+
   heading =
     "{station.name}: from {from.name} to {to.name}\n{describe_conditions(station, conditions)}\n"
   journey = journey_between(from, to)
@@ -41,7 +45,14 @@ pub fn route_report(station: Station, conditions: Conditions, from: End, to: End
 
   steps = directions.describe(station, route, from.place_in(route.start), to.place_in(route.end()))
   risk = describe_risk(station, journeys.vital_elevators(station, conditions, journey, route))
-  Report { text: "{heading}{steps}\nThis journey {risk}.\n", has_access: true }
+  var text = "{heading}{steps}\nThis journey {risk}.\n"
+  if conditions.visit is some(visit)
+      and closings.first_closing(station, conditions, visit, route) is some(closing) {
+    name = station.equipment[route.legs[closing.leg].equipment].name()
+    text.add("These directions hold until {Time { minute: closing.minute }}, when {name} closes.\n")
+  }
+
+  Report { text, has_access: true }
 }
 
 fn describe_risk(station: Station, vital: [Size]) -> Text {
