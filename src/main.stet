@@ -5,6 +5,7 @@ import system
 import ./closings
 import ./conditions { Conditions, Needs }
 import ./dead_ends
+import ./forecasts { Forecast }
 import ./journeys
 import ./measures { Slope, Width }
 import ./mistakes { Mistake }
@@ -218,7 +219,11 @@ fn run(command: Command) -> Report {
 
   claim before dead_ends.find(station, conditions, _, _) { is_heeded(station, command, conditions) }
 
-  // So is how long directions last.
+  // So are when to come instead, and how long directions last.
+  claim before Forecast.new(station, conditions, visit) {
+    is_heeded(station, command, conditions) and conditions.visit == visit
+  }
+
   claim before closings.first_closing(station, conditions, visit, _) {
     is_heeded(station, command, conditions) and conditions.visit == visit
   }

@@ -574,6 +574,108 @@ test "of two pieces that close together, the one that's met first is named" with
   })
 }
 
+test "with no route, the answer says when to come instead" with scenarios {
+  expected = """
+    Harbour Road: from High Street to Platform 1
+    Needs: step-free, a clear width of 75cm
+    When: 2027-03-06 21:31 until 2027-03-06 22:01
+    Closed: escalator E1 (step chain, engineer due at 14:00), elevator B (rope change), escalator E3 (rope change)
+
+    There is no route.
+    Access ends at Paid area (Concourse):
+    - elevator B to Platform 1 (Tracks): closed (rope change)
+    - stairs S2 to Lost property (Mezzanine): not step-free
+    - escalator E3 to Platform 1 (Tracks): not step-free, closed (rope change), only goes the other way
+    The next time with a route is 2027-03-07 05:45.
+
+    """
+  with_tool(() => {
+    write_file("works", works)
+    expect run_command("{to_platform_1} --at '2027-03-06 21:31'")
+      == CommandResult { exit_code: 1, stdout: expected }
+    expect run_command(
+      "{to_platform_1} --at '2027-03-06 21:31' {each("--closed G2", "--width 85cm")}"
+    ).stdout.ends_with("\nAs the outages stand, there is no route in the next 365 days.\n")
+  })
+}
+
+test "the next time passes over gaps that are shorter than the visit" with scenarios {
+  plan = """
+    B [until 2028-02-28 22:50]: door fault
+    A [daily from 23:30 until 05:45]: locked at night
+    G2 [from 2028-02-29 06:20 until 2028-02-29 07:00]
+
+    """
+  expected = """
+    Harbour Road: from High Street to Platform 1
+    Needs: step-free, a clear width of 75cm
+    When: 2028-02-28 20:00 until 2028-02-28 20:45
+    Closed: elevator B (door fault)
+
+    There is no route.
+    Access ends at Paid area (Concourse):
+    - elevator B to Platform 1 (Tracks): closed (door fault)
+    - stairs S2 to Lost property (Mezzanine): not step-free
+    - escalator E3 to Platform 1 (Tracks): not step-free, only goes the other way
+    The next time with a route is 2028-02-29 07:00.
+
+    """
+  with_tool(() => {
+    write_file("works", plan)
+    expect run_command("{to_platform_1} --at '2028-02-28 20:00' --allow 45min")
+      == CommandResult { exit_code: 1, stdout: expected }
+  })
+}
+
+test "platforms says when each way in or out next has a route" with scenarios {
+  plan = """
+    B [until 2027-12-01 09:00]: door fault
+    B [from 2027-12-31 23:00 until 2028-01-01 01:00]: inspection
+    C [from 2027-12-20 00:00]: being replaced
+
+    """
+  expected = """
+    Harbour Road: access to the platforms
+    Needs: step-free
+    When: 2027-12-31 23:45 until 2028-01-01 00:15
+    Closed: elevator B (inspection), elevator C (being replaced)
+
+    Platform 1
+      The way in has no route.
+        Access ends at Paid area (Concourse):
+        - elevator B to Platform 1 (Tracks): closed (inspection)
+        - stairs S2 to Lost property (Mezzanine): not step-free
+        - escalator E3 to Platform 1 (Tracks): not step-free, only goes the other way
+        The next time with a route is 2028-01-01 01:00.
+      The way out has no route.
+        Access ends at Platform 1 (Tracks):
+        - elevator B to Paid area (Concourse): closed (inspection)
+        - escalator E3 to Paid area (Concourse): not step-free
+        - stairs S3 to Lost property (Mezzanine): not step-free
+        The next time with a route is 2028-01-01 01:00.
+
+    Platform 2
+      The way in has no route.
+        Access ends at Foyer (Concourse):
+        - elevator C to Platform 2 (Tracks): closed (being replaced)
+        - stairs S4 to Platform 2 (Tracks): not step-free
+        - escalator E4 to Platform 2 (Tracks): not step-free, only goes the other way
+        As the outages stand, there is no route in the next 365 days.
+      The way out has no route.
+        Access ends at Platform 2 (Tracks):
+        - elevator C to Foyer (Concourse): closed (being replaced)
+        - stairs S4 to Foyer (Concourse): not step-free
+        - escalator E4 to Foyer (Concourse): not step-free
+        As the outages stand, there is no route in the next 365 days.
+
+    """
+  with_tool(() => {
+    write_file("works", plan)
+    expect run_command("platforms harbour --step-free --outages works --at '2027-12-31 23:45'")
+      == CommandResult { exit_code: 1, stdout: expected }
+  })
+}
+
 // Generated stations, from the command line to what's printed
 
 data Pick { floor: Floor, slot: u8 }

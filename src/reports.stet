@@ -3,6 +3,7 @@ import ./closings
 import ./conditions { Conditions, Needs }
 import ./directions
 import ./explanations
+import ./forecasts { Forecast }
 import ./journeys { Journey }
 import ./station { Place, Station }
 import ./times { Time }
@@ -39,7 +40,8 @@ pub fn route_report(station: Station, conditions: Conditions, from: End, to: End
     "{station.name}: from {from.name} to {to.name}\n{describe_conditions(station, conditions)}\n"
   journey = journey_between(from, to)
   route = journeys.find_route(station, conditions, journey) else {
-    explanation = explanations.explain(station, conditions, journey).join("\n")
+    forecast = forecast_for(station, conditions)
+    explanation = explain_no_route(station, conditions, forecast, journey).join("\n")
     return Report { text: "{heading}There is no route.\n{explanation}\n", has_access: false }
   }
 
@@ -53,6 +55,30 @@ pub fn route_report(station: Station, conditions: Conditions, from: End, to: End
   }
 
   Report { text, has_access: true }
+}
+
+fn forecast_for(station: Station, conditions: Conditions) -> Forecast? {
+  Forecast(station, conditions, try conditions.visit)
+}
+
+// Says what blocks the journey and, if the visit has a time, when to come instead.
+fn explain_no_route(
+  station: Station,
+  conditions: Conditions,
+  forecast: Forecast?,
+  journey: Journey,
+) -> List<Text> {
+  proved require journeys.has_no_route(station, conditions, journey)
+
+  var lines = explanations.explain(station, conditions, journey)
+  if forecast is some(ahead) {
+    lines.push(match ahead.next_time(journey) {
+      some(minute) => "The next time with a route is {Time { minute }}."
+      none => "As the outages stand, there is no route in the next {forecasts.days_ahead} days."
+    })
+  }
+
+  lines
 }
 
 fn describe_risk(station: Station, vital: [Size]) -> Text {
@@ -71,10 +97,13 @@ pub fn platforms_report(
 ) -> Report {
   var text = "{station.name}: access to the platforms\n{describe_conditions(station, conditions)}"
   var has_access = true
+  forecast = forecast_for(station, conditions)
   for platform in platforms {
     inside = End.at(platform)
-    way_in = way_report(station, conditions, "The way in", journey_between(outside, inside))
-    way_out = way_report(station, conditions, "The way out", journey_between(inside, outside))
+    way_in =
+      way_report(station, conditions, forecast, "The way in", journey_between(outside, inside))
+    way_out =
+      way_report(station, conditions, forecast, "The way out", journey_between(inside, outside))
     text.add("\n{platform.name}\n{way_in.text}{way_out.text}")
     has_access = has_access and way_in.has_access and way_out.has_access
   }
@@ -82,10 +111,19 @@ pub fn platforms_report(
   Report { text, has_access }
 }
 
-fn way_report(station: Station, conditions: Conditions, way: Str, journey: Journey) -> Report {
+fn way_report(
+  station: Station,
+  conditions: Conditions,
+  forecast: Forecast?,
+  way: Str,
+  journey: Journey,
+) -> Report {
   route = journeys.find_route(station, conditions, journey) else {
     var text = "  {way} has no route.\n"
-    for line in explanations.explain(station, conditions, journey) { text.add("    {line}\n") }
+    for line in explain_no_route(station, conditions, forecast, journey) {
+      text.add("    {line}\n")
+    }
+
     return Report { text, has_access: false }
   }
 
