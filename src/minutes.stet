@@ -47,6 +47,14 @@ pub fn Minutes.is_empty(self) -> Bool {
   @bits == 0
 }
 
+pub fn Minutes.has_all(self, other: Minutes) -> Bool {
+  claim result == every minute in 0..60 {
+    if other.has(minute) { @has(minute) }
+  }
+
+  other.difference(self).is_empty()
+}
+
 pub fn Minutes.first(self) -> Int? {
   claim if result is some(minute) { 0 <= minute < 60 and @has(minute) }
   claim every minute in 0..(result else 60) { not @has(minute) }
