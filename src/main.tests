@@ -4,6 +4,7 @@ import ./answers { Model }
 import ./following
 import ./generated { Fixture, Fixtures, Floor, Spot }
 import ./moves { Passenger }
+import ./timetables { Length, Lines, Tick, Timetable }
 
 const harbour: Str = embed "../examples/harbour-road.station"
 
@@ -710,6 +711,11 @@ fn write_situation(fixtures: [Fixture], passenger: Passenger) -> Text {
   }
 
   write_file("today", in_file.chunks(2).list().map(names => names.join(", ") + "\n").join(""))
+  options + options_for(passenger)
+}
+
+fn options_for(passenger: Passenger) -> Text {
+  var options = ""
   if passenger.step_free { options.add(" --step-free") }
   if passenger.avoids is some(kind) { options.add(" --avoid {kind.name}") }
   if passenger.width is some(cm) { options.add(" --width {cm}cm") }
@@ -799,5 +805,92 @@ test "platforms judges each way in and out as the model does" (
         and model.shortest([spot], entrances) is not none
     )
     expect answer.exit_code == if has_access { 0 } else { 1 }
+  })
+}
+
+data Booking { timetable: Timetable, passenger: Passenger, from: Int, length: Int }
+
+// The lines of the timetable that touch the visit, if it's moved to `start`.
+fn Booking.touching(self, start: Int) -> List<Size> { @timetable.touching(start, start + @length) }
+
+fn Booking.model(self, start: Int) -> Model {
+  Model(@timetable.closing(@touching(start)), @passenger)
+}
+
+fn Booking.closed(self) -> Text {
+  lines = @touching(@from)
+  pieces = generated.all_pieces(@timetable.closing(lines)).filter(piece => piece.state.is_closed)
+  names = pieces.map(
+    piece => piece.name()
+      + (@timetable.reason(lines, piece.tag).map(reason => " ({reason})") else "")
+  )
+  if names.is_empty() { "nothing" } else { names.sorted().join(", ") }
+}
+
+fn Booking.next_time(self, starts: [Spot], goals: [Spot]) -> Text {
+  var tried = Set<List<Size>>()
+  for start in @from + 1..=3 * 1440 {
+    if tried.has(@touching(start)) { continue }
+
+    tried.add(@touching(start))
+    if @model(start).shortest(starts, goals) is not none {
+      return "The next time with a route is {timetables.written(start)}."
+    }
+  }
+
+  "As the outages stand, there is no route in the next 365 days."
+}
+
+fn Booking.closing(self, names: [Text]) -> Text? {
+  for minute in @from + @length..=@from + @length + 1440 {
+    lines = @timetable.touching(minute, minute + 1)
+    name =
+      names.first_where(each => @timetable.closes(lines, each.cut(' ').1 else "")) else continue
+    return "These directions hold until {timetables.written(minute)}, when {name} closes."
+  }
+
+  none
+}
+
+fn check_booking(booking: Booking, from: Spot, to: Spot, options: Str) {
+  arguments = "route model --from {from.name()} --to {to.name()} {options}"
+  answer = run_command(arguments)
+  lines = answer.stdout.lines()
+  expect lines[3].trim_prefix("Closed: ").split_text(", ").list().sorted().join(", ")
+    == booking.closed()
+
+  model = booking.model(booking.from)
+  shortest = model.shortest([from], [to]) else {
+    expect answer.exit_code == 1 and lines.last() == booking.next_time([from], [to])
+    return
+  }
+
+  expect answer.exit_code == 0 and following.follow(model, lines[5..shortest + 7]) == (from, to)
+  expect lines[shortest + 8] == "This journey {model.risk([from], [to])}."
+  names = equipment_used(arguments).split_text(", ").map(name => "{name}")
+  expect lines.get(shortest + 9) == booking.closing(names)
+}
+
+test "timed outages give the answers of a model that tries every minute" (
+  drawn: Fixtures,
+  passenger: Passenger,
+  lines: Lines,
+  at: Tick,
+  length: Length,
+  floor: Floor,
+) with scenarios {
+  fixtures = generated.valid_fixtures(drawn)
+  timetable = Timetable(fixtures, lines)
+  booking = Booking { timetable, passenger, from: at.minute(), length: length.minutes }
+  visit = "--at '{timetables.written(booking.from)}' --allow {booking.length}min"
+  options = "--outages plan {visit}{options_for(passenger)}"
+  (near, far) = (Spot { floor, slot: 0 }, Spot { floor, slot: fixtures.size })
+  with_tool(() => {
+    write_station(fixtures, [], [])
+    write_file("plan", timetable.file())
+    check_booking(booking, near, far, options)
+    for other in 0..3 {
+      check_booking(booking, Spot { ..far, floor: other }, near, options)
+    }
   })
 }
