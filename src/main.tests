@@ -2,7 +2,7 @@
 import server/scenarios { CommandResult, run_command, start_command, write_file }
 import ./answers { Model }
 import ./following
-import ./generated { Fixture, Fixtures, Floor, Spot }
+import ./generated { Fixture, Fixtures, Floor, Shape, Spot, State }
 import ./moves { Passenger }
 import ./timetables { Length, Lines, Tick, Timetable }
 
@@ -810,6 +810,10 @@ test "platforms judges each way in and out as the model does" (
 
 data Booking { timetable: Timetable, passenger: Passenger, from: Int, length: Int }
 
+fn Booking.options(self) -> Text {
+  "--outages plan --at '{timetables.written(@from)}' --allow {@length}min{options_for(@passenger)}"
+}
+
 // The lines of the timetable that touch the visit, if it's moved to `start`.
 fn Booking.touching(self, start: Int) -> List<Size> { @timetable.touching(start, start + @length) }
 
@@ -852,8 +856,8 @@ fn Booking.closing(self, names: [Text]) -> Text? {
   none
 }
 
-fn check_booking(booking: Booking, from: Spot, to: Spot, options: Str) {
-  arguments = "route model --from {from.name()} --to {to.name()} {options}"
+fn check_booking(booking: Booking, from: Spot, to: Spot) {
+  arguments = "route model --from {from.name()} --to {to.name()} {booking.options()}"
   answer = run_command(arguments)
   lines = answer.stdout.lines()
   expect lines[3].trim_prefix("Closed: ").split_text(", ").list().sorted().join(", ")
@@ -882,15 +886,36 @@ test "timed outages give the answers of a model that tries every minute" (
   fixtures = generated.valid_fixtures(drawn)
   timetable = Timetable(fixtures, lines)
   booking = Booking { timetable, passenger, from: at.minute(), length: length.minutes }
-  visit = "--at '{timetables.written(booking.from)}' --allow {booking.length}min"
-  options = "--outages plan {visit}{options_for(passenger)}"
   (near, far) = (Spot { floor, slot: 0 }, Spot { floor, slot: fixtures.size })
   with_tool(() => {
     write_station(fixtures, [], [])
     write_file("plan", timetable.file())
-    check_booking(booking, near, far, options)
-    for other in 0..3 {
-      check_booking(booking, Spot { ..far, floor: other }, near, options)
+    check_booking(booking, near, far)
+    for other in 0..3 { check_booking(booking, Spot { ..far, floor: other }, near) }
+  })
+}
+
+// A generated station often has no route at any time, or one that needs nothing. Here, every
+// journey passes one of two gates, and then three more.
+fn gauntlet() -> List<Fixture> {
+  open = State { is_closed: false, width: none, slope: none }
+  gate: Shape = :gates(0, :either, none)
+  shapes: List<Shape> = [:gates(0, :either, :either), gate, gate, gate]
+  shapes.map(shape => Fixture { shape, states: [open, open] })
+}
+
+test "timed outages of a row of gates give that model's answers too" (lines: Lines, length: Length)
+    with scenarios {
+  timetable = Timetable(gauntlet(), lines)
+  passenger = Passenger { step_free: false, avoids: none, width: none, steepest: none }
+  (near, far) = (Spot { floor: 0, slot: 0 }, Spot { floor: 0, slot: 4 })
+  with_tool(() => {
+    write_station(gauntlet(), [], [])
+    write_file("plan", timetable.file())
+    for from in 60..2880 by 720 {
+      booking = Booking { timetable, passenger, from, length: length.minutes }
+      check_booking(booking, near, far)
+      check_booking(booking, far, near)
     }
   })
 }

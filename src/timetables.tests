@@ -5,12 +5,12 @@
 // days, so each later day is like the third.
 import ./generated { Fixture, Fixtures, Piece }
 
-// Times lie within a minute of an odd hour, so that they often meet or just miss.
-pub data Tick { hour: Hour, nudge: Nudge }
-type Hour = Int where 0 <= it <= 23
+// Times lie within a minute of 01:00, 07:00, 13:00 or 19:00, so that they often meet or just miss.
+pub data Tick { quarter: Quarter, nudge: Nudge }
+type Quarter = Int where 0 <= it <= 7
 type Nudge = Int where -1 <= it <= 1
 
-pub fn Tick.minute(self) -> Int { 60 + 120 * @hour + @nudge }
+pub fn Tick.minute(self) -> Int { 60 + 360 * @quarter + @nudge }
 
 pub type When = always | from(Tick) | until(Tick) | between(Tick, Tick) | daily(Tick, Tick)
 
@@ -21,7 +21,7 @@ pub type Lines = List<Line> where it.size <= 6
 pub table Length | minutes: Int {
   shortest       | 1
   usual          | 30
-  two_hours      | 120
+  six_hours      | 360
   longest        | 1440
 }
 
