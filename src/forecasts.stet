@@ -11,6 +11,8 @@ import ./search { Route }
 import ./station { Equipment, Station }
 import ./times { Span, minutes_per_hour }
 
+part forecasts_proofs
+
 pub const days_ahead = 365
 
 // The equipment suits the passenger, and is open for all of a visit that starts at `start`.
@@ -34,36 +36,80 @@ pub spec fn has_route_at(
   }
 }
 
+// That's just when asking again, for the moved visit, would give a route.
+pub proof fn asking_again_agrees(
+  station: Station,
+  conditions: Conditions,
+  visit: Span,
+  journey: Journey,
+  again: Conditions,
+  moved: Span,
+) {
+  require again.needs == conditions.needs,
+    plans.are_outages_of(conditions.plan, moved, again.outages)
+  require moved.until - moved.from == visit.until - visit.from
+  claim has_route_at(station, conditions, visit, journey, moved.from)
+    == not journeys.has_no_route(station, again, journey)
+}
+
+// `usable` says, for each piece of equipment, when in the hour a visit that uses it could start.
+data Hour { begins: Int, usable: List<Minutes> }
+
 pub type Forecast {
   pub readonly station: read Station,
   pub readonly conditions: read Conditions,
   pub readonly visit: Span,
-  // For each kind of hour, when a visit that uses each piece of equipment could start in it, and
-  // when the first such hour begins.
-  hours: Map<List<Minutes>, Int>,
+  // The hours of the year ahead, apart from any that's just like an earlier one.
+  hours: List<Hour>,
 }
+  claim are_true(@station, @conditions, @visit, @hours, 365 * 24)
+  claim are_complete(@station, @conditions, @visit, @hours, 365 * 24)
 
 // A closure, with its equipment's positions in the station.
 data Entry { period: Period, equipment: List<Size> }
 
 pub fn Forecast.new(station: Station, conditions: Conditions, visit: Span) -> Forecast {
-  with_no_outages = Conditions { needs: conditions.needs }
-  suitable = station.equipment.map(piece => if with_no_outages.allows(piece) {
-    Minutes.all()
-  } else {
-    Minutes.empty()
-  })
+  claim identical(result.station, station) and identical(result.conditions, conditions)
+  claim result.visit == visit
 
+  with_no_outages = Conditions { needs: conditions.needs }
+  suitable = station.equipment.map(piece => with_no_outages.allows(piece))
   entries = conditions.plan.map(closure => Entry {
     period: closure.period,
     equipment: positions_of(station, closure),
   })
 
-  var hours = Map<List<Minutes>, Int>()
-  for hour in 0..days_ahead * 24 {
-    begins = visit.from + 1 + hour * minutes_per_hour
+  prove are_entries(station, conditions.plan, entries)
+
+  var hours = List<Hour>(), seen = Set<List<Minutes>>()
+  for number in 0..days_ahead * 24 {
+    invariant are_true(station, conditions, visit, hours, number)
+    invariant are_complete(station, conditions, visit, hours, number)
+    invariant every known in seen {
+      any hour in hours { hour.usable == known }
+    }
+
+    begins = visit.from + 1 + number * minutes_per_hour
     usable = usable_in_hour(suitable, entries, begins, visit.until - visit.from)
-    if not hours.has(usable) { hours[usable] = begins }
+    prove every index, piece in station.equipment {
+      every minute in 0..60 {
+        is_blocked(entries, index, begins + minute, begins + minute + visit.until - visit.from)
+          == plans.closes(
+            conditions.plan,
+            piece.tag,
+            begins + minute,
+            begins + minute + visit.until - visit.from,
+          )
+      }
+    }
+
+    prove is_hour(station, conditions, visit, usable, begins)
+    if not seen.has(usable) {
+      seen.add(usable)
+      hours.push(Hour { begins, usable })
+    }
+
+    prove is_listed(station, conditions, visit, hours, hour_begins(visit, number))
   }
 
   Forecast { station, conditions, visit, hours }
@@ -82,48 +128,118 @@ pub fn Forecast.next_time(self, journey: Journey) -> Int? {
     not has_route_at(@station, @conditions, @visit, journey, start)
   }
 
-  for usable, begins in @hours {
-    if hour_search.minutes_with_route(@station, usable, journey).first() is some(minute) {
-      return begins + minute
+  prove every start in @visit.from + 1..@visit.from + 365 * 1440 + 1 {
+    if has_route_at(@station, @conditions, @visit, journey, start) {
+      any hour in @hours {
+        any minute in 0..60 {
+          hour.begins + minute <= start and has_route_in(@station, journey, hour, minute)
+        }
+      }
     }
+  } by {
+    no_start_is_missed(@station, @conditions, @visit, journey, @hours, start)
+  }
+
+  for at, hour in @hours {
+    invariant every done in @hours[..at] {
+      every minute in 0..60 { not has_route_in(@station, journey, done, minute) }
+    }
+
+    minute = hour_search.minutes_with_route(@station, hour.usable, journey).first() else continue
+    proof hour_has_same_routes(@station, @conditions, @visit, journey, hour, hour.begins, minute)
+    return hour.begins + minute
   }
 
   none
 }
 
 fn positions_of(station: Station, closure: Closure) -> List<Size> {
+  claim every index, piece in station.equipment { result.has(index) == closure.tags.has(piece.tag) }
+
   var positions = List<Size>()
   for index, piece in station.equipment {
+    invariant every other, each in station.equipment {
+      positions.has(other) == (other < index and closure.tags.has(each.tag))
+    }
+
     if closure.tags.has(piece.tag) { positions.push(index) }
   }
 
   positions
 }
 
-fn usable_in_hour(
-  suitable: [Minutes],
-  entries: [Entry],
-  begins: Int,
-  length: Int,
-) -> List<Minutes> {
-  var usable: List<Minutes> = copy suitable
-  for entry in entries {
-    blocked = blocked_starts(entry.period, begins, length)
-    if blocked.is_empty() { continue }
+fn usable_in_hour(suitable: [Bool], entries: [Entry], begins: Int, length: Int) -> List<Minutes> {
+  require length > 0
+  claim result.size == suitable.size
+  claim every index, minutes in result {
+    every minute in 0..60 {
+      minutes.has(minute)
+        == (suitable[index]
+          and not is_blocked(entries, index, begins + minute, begins + minute + length))
+    }
+  }
 
-    for index in entry.equipment { usable[index] = usable[index].difference(blocked) }
+  var usable = suitable.map(suits => if suits { Minutes.all() } else { Minutes.empty() })
+  for at, entry in entries {
+    invariant usable.size == suitable.size
+    invariant every index, minutes in usable {
+      every minute in 0..60 {
+        minutes.has(minute)
+          == (suitable[index]
+            and not is_blocked(entries[..at], index, begins + minute, begins + minute + length))
+      }
+    }
+
+    blocked = blocked_starts(entry.period, begins, length)
+    if not blocked.is_empty() { block(edit usable, entry.equipment, blocked) }
   }
 
   usable
 }
 
+fn block(edit usable: List<Minutes>, equipment: [Size], blocked: Minutes) {
+  claim usable.size == old usable.size
+  claim every index, minutes in usable {
+    every minute in 0..60 {
+      minutes.has(minute)
+        == ((old usable)[index].has(minute) and not (equipment.has(index) and blocked.has(minute)))
+    }
+  }
+
+  for at, position in equipment {
+    invariant usable.size == old usable.size
+    invariant every index, minutes in usable {
+      every minute in 0..60 {
+        minutes.has(minute)
+          == ((old usable)[index].has(minute)
+            and not (equipment[..at].has(index) and blocked.has(minute)))
+      }
+    }
+
+    usable[position] = usable[position].difference(blocked)
+  }
+}
+
 // The minutes of an hour at which a visit of this length can't start without touching the period.
 fn blocked_starts(period: Period, begins: Int, length: Int) -> Minutes {
+  require length > 0
+  claim every minute in 0..60 {
+    result.has(minute) == period.covers_any(begins + minute, begins + minute + length)
+  }
+
   until = begins + minutes_per_hour - 1 + length
   var blocked = Minutes.empty(), from = begins
   while from < until and period.first_stretch(Span { from, until }) is some(stretch) {
-    blocked =
-      blocked.union(Minutes.between(stretch.from - length + 1 - begins, stretch.until - begins))
+    invariant every minute in 0..60 {
+      blocked.has(minute) == period.covers_any(begins + minute, min(begins + minute + length, from))
+    }
+
+    starts = Minutes.between(stretch.from - length + 1 - begins, stretch.until - begins)
+    prove every minute in 0..60 {
+      if starts.has(minute) { period.covers(max(stretch.from, begins + minute)) }
+    }
+
+    blocked = blocked.union(starts)
     from = stretch.until
   }
 
