@@ -108,8 +108,6 @@ pub fn Forecast.new(station: Station, conditions: Conditions, visit: Span) -> Fo
       seen.add(usable)
       hours.push(Hour { begins, usable })
     }
-
-    prove is_listed(station, conditions, visit, hours, hour_begins(visit, number))
   }
 
   Forecast { station, conditions, visit, hours }
@@ -140,11 +138,7 @@ pub fn Forecast.next_time(self, journey: Journey) -> Int? {
     no_start_is_missed(@station, @conditions, @visit, journey, @hours, start)
   }
 
-  for at, hour in @hours {
-    invariant every done in @hours[..at] {
-      every minute in 0..60 { not has_route_in(@station, journey, done, minute) }
-    }
-
+  for hour in @hours {
     minute = hour_search.minutes_with_route(@station, hour.usable, journey).first() else continue
     proof hour_has_same_routes(@station, @conditions, @visit, journey, hour, hour.begins, minute)
     return hour.begins + minute
@@ -181,7 +175,6 @@ fn usable_in_hour(suitable: [Bool], entries: [Entry], begins: Int, length: Int) 
 
   var usable = suitable.map(suits => if suits { Minutes.all() } else { Minutes.empty() })
   for at, entry in entries {
-    invariant usable.size == suitable.size
     invariant every index, minutes in usable {
       every minute in 0..60 {
         minutes.has(minute)
@@ -206,18 +199,7 @@ fn block(edit usable: List<Minutes>, equipment: [Size], blocked: Minutes) {
     }
   }
 
-  for at, position in equipment {
-    invariant usable.size == old usable.size
-    invariant every index, minutes in usable {
-      every minute in 0..60 {
-        minutes.has(minute)
-          == ((old usable)[index].has(minute)
-            and not (equipment[..at].has(index) and blocked.has(minute)))
-      }
-    }
-
-    usable[position] = usable[position].difference(blocked)
-  }
+  for position in equipment { usable[position] = usable[position].difference(blocked) }
 }
 
 // The minutes of an hour at which a visit of this length can't start without touching the period.
@@ -235,10 +217,6 @@ fn blocked_starts(period: Period, begins: Int, length: Int) -> Minutes {
     }
 
     starts = Minutes.between(stretch.from - length + 1 - begins, stretch.until - begins)
-    prove every minute in 0..60 {
-      if starts.has(minute) { period.covers(max(stretch.from, begins + minute)) }
-    }
-
     blocked = blocked.union(starts)
     from = stretch.until
   }

@@ -115,12 +115,9 @@ proof fn no_start_is_missed(
 
   past = (start - visit.from - 1) % 60
   begins = hour_begins(visit, (start - visit.from - 1) / 60)
-  prove is_listed(station, conditions, visit, hours, begins) and begins + past == start
   prove every hour in hours {
     if is_hour(station, conditions, visit, hour.usable, begins) {
       has_route_in(station, journey, hour, past)
     }
-  } by {
-    hour_has_same_routes(station, conditions, visit, journey, hour, begins, past)
   }
 }

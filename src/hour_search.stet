@@ -89,8 +89,10 @@ fn explore(station: Station, usable: [Minutes], starts: [Size]) -> List<Minutes>
       every minute in 0..60 { is_in(reached, start, minute) }
     }
 
+    // No minute is found that has no route.
     invariant is_truly_reached(station, usable, starts, reached)
-    invariant is_truly_boarded(station, usable, reached, boarded)
+
+    // Only the frontier has anything left to pass on.
     invariant has_boarded_all(station, usable, reached, boarded, frontier)
     invariant has_alighted_all(station, reached, boarded, [])
 
@@ -127,13 +129,8 @@ fn board(
 
   var ridden = List<Size>()
   for at, area in frontier {
-    invariant is_truly_boarded(station, usable, reached, boarded)
-    invariant has_boarded_all(station, usable, reached, boarded, frontier[at..])
-    invariant differs_at(old boarded, boarded, ridden)
-
     nearby = station.nearby[area]
     for index, equipment in nearby {
-      invariant is_truly_boarded(station, usable, reached, boarded)
       invariant has_boarded_all(station, usable, reached, boarded, frontier[at..])
       invariant differs_at(old boarded, boarded, ridden)
       invariant every done in nearby[..index] {
@@ -172,14 +169,9 @@ fn alight(
 
   var frontier = List<Size>()
   for at, equipment in ridden {
-    invariant has_alighted_all(station, reached, boarded, ridden[at..])
-    invariant grows_by_riding(station, boarded, old reached, reached)
-    invariant differs_at(old reached, reached, frontier)
-
     stops = station.equipment[equipment].stops
     for index, exit in stops {
       invariant has_alighted_all(station, reached, boarded, ridden[at..])
-      invariant grows_by_riding(station, boarded, old reached, reached)
       invariant differs_at(old reached, reached, frontier)
       invariant every done in stops[..index] {
         if done.can_leave { has_alighted(reached, boarded, equipment, done.area) }

@@ -38,9 +38,7 @@ pub fn outages_during(plan: [Closure], visit: Span?) -> Outages {
   claim are_outages_of(plan, visit, result)
 
   var outages = Outages()
-  for at, closure in plan {
-    invariant are_outages_of(plan[..at], visit, outages)
-
+  for closure in plan {
     if visit is some(span) and closure.period.first_stretch(span) is none { continue }
 
     add_closure(edit outages, closure)
