@@ -1,8 +1,9 @@
 # Step Free Station Routes
 
 `stepfree` reads a station that's drawn in cross section, and writes directions that suit a
-passenger's needs and today's outages. It names the elevators whose failure would cut off a
-platform. When there's no route, it says where access ends and what blocks it.
+passenger's needs and the outages, today's or those planned for their visit. It names the elevators
+whose failure would cut off a platform. When there's no route, it says where access ends and what
+blocks it, and can say when to come instead.
 
 `stet build` builds it as tmp/main. The examples below call it `stepfree`, and use
 [Harbour Road](examples/harbour-road.station).
@@ -77,6 +78,85 @@ such as an alternative, so `A: flooded, and so is S1` leaves S1 open.
 These options can be repeated, and each is heeded, so the widest width and the gentlest slope count.
 The exit code is 0 if there's access, 1 if a route doesn't exist, 2 if the input is refused, and 3
 if the output couldn't be written. A pipe that's closed early ends it quietly, with 141.
+
+## Planning a visit
+
+An outage line may have one period, between its names and any reason. It covers all the names.
+
+```text
+B [until 2027-03-06 14:00]: door fault
+C [from 2027-12-20 00:00]
+B, E3 [from 2027-03-06 22:00 until 2027-03-07 05:00]: rope change
+A [daily from 23:30 until 05:45]: locked at night
+```
+
+- A period includes its `from` minute, and not its `until` minute. A daily one may cross midnight.
+- Times are the station's own, written exactly as shown, in the years 2000 to 2999. Every day has 24
+  hours.
+- Equipment may have several lines, and each closes it. A line without a period, and `--closed`,
+  close it at all times. A time inside a reason sets nothing.
+
+`route` and `platforms` take the time of the visit. If either option is repeated, the last counts.
+
+| Option | Says |
+|-|-|
+| `--at "2027-03-06 21:30"` | When the passenger sets off |
+| `--allow 45min` | How long they need, from 1 to 1440 minutes. The default is 30 |
+
+The visit includes its first minute, and not its end. Equipment that's closed at any minute of it is
+closed for the whole answer, with the first reason that's given by a line that touches the visit.
+These examples use [a plan of works](examples/works.outages).
+
+```console
+$ stepfree route examples/harbour-road.station --from "High Street" --to "Platform 1" --step-free --width 75cm --outages examples/works.outages --at "2027-03-06 21:30"
+Harbour Road: from High Street to Platform 1
+Needs: step-free, a clear width of 75cm
+When: 2027-03-06 21:30 until 2027-03-06 22:00
+Closed: nothing
+
+1. Start at High Street (Street).
+2. Go east to elevator A. Enter by its west door, ride down to Concourse, and leave by the opposite door.
+3. Go east to gate G2. Pass through it.
+4. Go east to elevator B. Enter by its west door, ride down to Tracks, and leave by the same door.
+5. Go west to Platform 1.
+
+This journey is cut off if elevator A or elevator B fails.
+These directions hold until 2027-03-06 22:00, when elevator B closes.
+```
+
+Trains run late, so that last line is there if anything on the route closes 24 hours or less after
+the visit ends. It gives the earliest closing, and in a tie the piece that's met first. `platforms`
+has no such line.
+
+```console
+$ stepfree route examples/harbour-road.station --from "High Street" --to "Platform 1" --step-free --width 75cm --outages examples/works.outages --at "2027-03-06 21:31"
+Harbour Road: from High Street to Platform 1
+Needs: step-free, a clear width of 75cm
+When: 2027-03-06 21:31 until 2027-03-06 22:01
+Closed: elevator B (rope change), escalator E3 (rope change)
+
+There is no route.
+Access ends at Paid area (Concourse):
+- elevator B to Platform 1 (Tracks): closed (rope change)
+- stairs S2 to Lost property (Mezzanine): not step-free
+- escalator E3 to Platform 1 (Tracks): not step-free, closed (rope change), only goes the other way
+The next time with a route is 2027-03-07 05:45.
+```
+
+With `--at`, each explanation of no route ends with the earliest later `--at` that would give that
+journey a route, with everything else unchanged. So a gap that's shorter than the visit doesn't
+count. If there's none up to 365 days after `--at`, inclusive, the line is `As the outages stand,
+there is no route in the next 365 days.` Either way, the exit code is 1.
+
+These are refused, with the file and line, or the option:
+
+- A period or an option in any other form, or a date or time that doesn't exist, such as 2027-02-29
+  or 24:00.
+- A dated period that doesn't end after it starts, or a daily one whose two times are equal.
+- `--allow` without `--at`.
+- A period when there's no `--at`, since the computer's clock may not be the station's.
+
+Every line is checked, even if its period is long past.
 
 ## Drawing a station
 
@@ -159,11 +239,13 @@ capitals and digits is checked at run time.
 
 - Routes, risks and dead ends are worked out with every need on the command line, and no other.
   What's closed is exactly what `--closed` names, or a line of an outage file names before its
-  colon.
+  period or colon, if that line has no period or one that touches the visit.
+- The visit starts at the last `--at`, and lasts for the last `--allow`, or else 30 minutes.
 - Reading a list or a file closes nothing that it doesn't name, and opens nothing. A list is refused
   exactly when it has a name that means nothing.
 
-Parsing the options, keeping each outage's reason and which files are refused are only tested.
+Parsing the options and the periods, choosing each outage's reason and which files are refused are
+only tested.
 
 **Routes are right.**
 
@@ -188,8 +270,20 @@ are the rest of the wording, putting the answer together and the exit code.
 That every block leads toward the goal is only tested. So are the note about a shaft that passes a
 floor, and putting the explanation into words.
 
+**The times that are found are right.**
+
+- Nothing on a route is closed during the visit, or before the time that its directions hold until.
+  If no such time is found, nothing on it closes in the 24 hours after the visit.
+- That time is at most 24 hours after the visit. The piece that's found does close then, and nothing
+  that's met before it does.
+- Asking again at the next time would give a route, and no minute between `--at` and it would. None
+  is found exactly when there's none in 365 days.
+
+Turning dates into minutes and back is only tested, and so is putting these times into the answer.
+
 **The tests** include generated stations of three floors, with several sketches, slanted lines,
 banks of gates, entrances and platforms. They're drawn, given to `route` and `platforms`, and the
 answers are compared with a plain model that never sees the drawing. A simulated passenger follows
-the printed directions through that model, and has to arrive. A script runs a station of 500
-sketches.
+the printed directions through that model, and has to arrive. Generated timed outages are compared
+with a model that tries every minute. Scripts run a station of 500 sketches, and a year's plan of
+2,000 lines for 20 platforms and 100 pieces of equipment.
