@@ -1,9 +1,9 @@
 # Notes
 
 ## Open questions
-- Should `A: flooded, S1 [until 2027-03-06 14:00]` be refused? It looks like two outages run
-  together, and would leave S1 open, just as `A: flooded, S1` would. It's refused with `--at`.
-  Without `--at` it's still accepted, since answers that don't use times mustn't change.
+- What if a bank's widest gate is closed, or only goes the other way? The ticket on the widest gate
+  makes no exception, but naming that gate would break rule 3 or 4. So the directions name the
+  widest one that the passenger can use, and don't mention the wider one.
 
 ## Rules that must always hold
 1. An elevator never serves a floor that its shaft merely passes through, and never opens on a side
@@ -23,6 +23,10 @@
     told that there's none in 365 days when that's so.
 11. Without periods, `--at` or `--allow`, no answer depends on a time. The computer's clock is never
     read.
+12. With `--step-free`, I'm sent through the widest gate of each bank on my route, of those that are
+    open for my visit and go my way.
+13. Choosing the gate never makes my route longer, and never takes it away.
+14. Whether an outage's reason is refused never depends on `--at`.
 
 ## Other rules
 - A shaft divides a floor, unless the floor is drawn going around it.
@@ -37,6 +41,9 @@
   sides, unless it's closed.
 - Closing equipment closes all of it. A closed escalator can't be walked on.
 - Among routes of the same length, the choice is always the same, and follows the order of the file.
+  With `--step-free`, widths then choose the gate within each bank, and nothing else.
+- The widest gate is named even if it closes soon after the visit and a narrower one stays open. The
+  directions then hold until it closes.
 - Stairs, escalators and ramps that go through a gap in a floor need a space on both sides, and on
   the right it comes after any tag.
 - A blank line or a comment inside a drawing is a gap in it.
@@ -49,8 +56,8 @@
 - `platforms` exits with 1 if a way in or out has no route for the visit, and not for a risk.
 - An outage's reason may mention other equipment, since notices often name an alternative, and it
   closes nothing. The line is refused if that name stands alone or comes before a colon, as in
-  `A: flooded, S1` or `A: flooded (S1: wet)`. With `--at`, so is a name that stands alone with a
-  period.
+  `A: flooded, S1` or `A: flooded (S1: wet)`. So is a name that stands alone with a period, as in
+  `A: flooded, S1 [until 2027-03-06 14:00]`.
 - Spaces may go around a period's brackets, or be left out. Inside them, the words are in lower case
   with one space between each two.
 - A repeated `--at` or `--allow` has to be well formed each time, though only the last counts.
