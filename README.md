@@ -73,7 +73,9 @@ change a drawing.
 | `--outages FILE` | the equipment in the file, whose lines look like `A, E1: flooded`. The reason is optional |
 
 In an outage file, only the names before the colon are closed. A reason may mention other equipment,
-such as an alternative, so `A: flooded, and so is S1` leaves S1 open.
+such as an alternative, so `A: flooded, and so is S1` leaves S1 open. But what looks like two
+outages run together is refused, with `--at` or without, as `A: flooded, S1` and
+`A: flooded, S1 [until 2027-03-06 14:00]` are.
 
 These options can be repeated, and each is heeded, so the widest width and the gentlest slope count.
 The exit code is 0 if there's access, 1 if a route doesn't exist, 2 if the input is refused, and 3

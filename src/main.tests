@@ -188,14 +188,15 @@ test "an outage that can't be understood is refused" with scenarios {
 }
 
 test "nobody is sent down stairs that were listed after another outage's reason" with scenarios {
-  line = each("A:flooded, S1:wet paint", "A: flooded, S1")
+  line =
+    each("A:flooded, S1:wet paint", "A: flooded, S1", "A: flooded, S1 [until 2027-03-06 14:00]")
+  options = "--to '{each("Ticket hall", "Platform 1")}'{each("", " --at '2027-03-06 12:00'")}"
   with_tool(() => {
     write_file("today", line)
-    expect run_command("route harbour --from 'High Street' --to 'Ticket hall' --outages today")
-      == refused(
-        "today: line 1, column 1: stairs S1 is in this line's reason, and so would stay open. "
-          + "Give it a line of its own, or reword the reason"
-      )
+    expect run_command("route harbour --from 'High Street' {options} --outages today") == refused(
+      "today: line 1, column 1: stairs S1 is in this line's reason, and so would stay open. "
+        + "Give it a line of its own, or reword the reason"
+    )
   })
 }
 

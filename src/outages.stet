@@ -97,7 +97,7 @@ pub fn close_listed(edit plan: Plan, station: Station, source: Str, has_visit: B
     if mistakes.is_blank_or_comment(line) { continue }
 
     ending = read_ending(line) catch invalid { fail Mistake.in_row(row, "{invalid}") }
-    if find_second_outage(station, ending.reason, has_visit) is some(name) {
+    if find_second_outage(station, ending.reason) is some(name) {
       fail Mistake.in_row(
         row,
         "{name} is in this line's reason, and so would stay open. "
@@ -144,10 +144,10 @@ pub fn read_ending(line: Str) -> Ending {
 }
 
 // In "A: flooded, S1" or "A: flooded, S1: wet paint", S1 would be read as part of A's reason, and
-// would stay open. Where periods are in use, so would an S1 that has one.
-fn find_second_outage(station: Station, reason: Str, has_visit: Bool) -> Text? {
+// would stay open. So would an S1 that has a period.
+fn find_second_outage(station: Station, reason: Str) -> Text? {
   for phrase in reason.split_in(phrase_ends) {
-    name = if has_visit and reads_as_a_line(phrase) { names_in(phrase) } else { phrase.cut(':').0 }
+    name = if reads_as_a_line(phrase) { names_in(phrase) } else { phrase.cut(':').0 }
     if station.find_equipment(unicode.trim(name)) is some(piece) { return piece.name() }
 
     for heading in headings_in(phrase) {

@@ -134,8 +134,23 @@ test "a line with a period is refused when it's run on to another" {
   expect heeds_b(second, visit_at("12:00")) and heeds_b("{first}, {second}", visit_at("12:00"))
 }
 
-test "a reason that was accepted before there were periods still is, if they aren't in use" {
-  expect listed("A: jammed, B [until 2027-03-06 14:00]") == "A=jammed, B [until 2027-03-06 14:00]"
-  expect listed("A: jammed, B [north side] is open", visit_at("12:00"))
+test "a name with a period can't hide in a reason, with a visit or without" {
+  second =
+    "{each("B", "gate b")} [{each("until 2027-03-06 14:00", "daily from 11:00 until 13:00")}]"
+  expect listed("A: jammed, {second}{each("", ": wet")}", each<Span?>(none, visit_at("12:00")))
+    == "line 1, column 1: gate B is in this line's reason, and so would stay open. "
+      + "Give it a line of its own, or reword the reason"
+}
+
+test "other brackets after a name are just part of the reason" {
+  expect listed("A: jammed, B [north side] is open", each<Span?>(none, visit_at("12:00")))
     == "A=jammed, B [north side] is open"
+}
+
+test "whether a reason is refused never depends on the visit" {
+  name = each("B", "gate b", "use B", "D", "")
+  brackets = each("", " [until 2027-03-06 14:00]", "[from 2027-02-29 00:00]", " [north]", " [until")
+  line =
+    "A: {each("", "jammed, ", "jammed; ", "jammed ")}{name}{brackets}{each("", ": wet", " too")}"
+  expect listed(line) == listed(line, visit_at("12:00"))
 }
