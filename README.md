@@ -81,6 +81,23 @@ These options can be repeated, and each is heeded, so the widest width and the g
 The exit code is 0 if there's access, 1 if a route doesn't exist, 2 if the input is refused, and 3
 if the output couldn't be written. A pipe that's closed early ends it quietly, with 141.
 
+## The widest gate
+
+A *bank* is the gates that are drawn in one pair of brackets, such as `[G1 G2]`. With `--step-free`,
+the directions name the widest gate of each bank on the route, even if `--width` is given and a
+narrower one would do. So at Harbour Road they name G2, which is 90cm wide, and not the 55cm G1.
+
+- Only gates that the passenger can use count. One that's closed during the visit, or that only goes
+  the other way, is passed over for the next widest, which may be much narrower. Only `--width` sets
+  a minimum.
+- A gate with no recorded width counts as narrower than any that has one.
+- If several are equally wide, or none has a recorded width, the one that's drawn furthest left is
+  named, whichever way the passenger is going.
+- Only the gate changes. The route keeps its start, its end, its banks and its other equipment, even
+  if another route has a wider gate.
+
+Without `--step-free`, the directions name the leftmost gate that the passenger can use.
+
 ## Planning a visit
 
 An outage line may have one period, between its names and any reason. It covers all the names.

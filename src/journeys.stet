@@ -1,5 +1,6 @@
 // Answers questions about getting from some areas to others, under a passenger's conditions.
 import ./as_drawn
+import ./banks
 import ./conditions { Conditions }
 import ./search { Leg, Route }
 import ./station { Station }
@@ -49,12 +50,11 @@ pub fn find_route(station: Station, conditions: Conditions, journey: Journey) ->
     }
   }
 
-  search.shortest_route(
-    station,
-    usable_equipment(station, conditions),
-    journey.starts,
-    journey.goals,
-  )
+  usable = usable_equipment(station, conditions)
+  shortest = try search.shortest_route(station, usable, journey.starts, journey.goals)
+  if not conditions.needs.step_free { return shortest }
+
+  banks.through_widest_gates(station, conditions, shortest)
 }
 
 pub spec fn takes(legs: [Leg], equipment: Size) -> Bool {

@@ -190,7 +190,8 @@ fn Search.legs_from(self, area: Size) -> List<Leg> {
   legs
 }
 
-fn legs_by(station: Station, equipment: Size, area: Size) -> List<Leg> {
+// The ways to use one piece of equipment from an area.
+pub fn legs_by(station: Station, equipment: Size, area: Size) -> List<Leg> {
   claim every leg: Leg {
     result.has(leg)
       == (is_leg(station, leg) and leg.equipment == equipment and leg.entry.area == area)

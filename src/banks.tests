@@ -1,0 +1,50 @@
+import ./conditions { Needs }
+import ./drawings { drawn }
+import ./journeys { Journey }
+
+// The tags on a step-free route from the first area that's drawn to the last, and on the way back.
+fn there_and_back(drawing: Str, closed: [Str] = []) -> Text {
+  station = drawn(drawing)
+  outages = Map<Text, Text>.of(closed, tag => ("{tag}", ""))
+  conditions = Conditions { needs: Needs { step_free: true }, outages }
+  last = station.areas.size - 1
+  ways = [Journey { starts: [0], goals: [last] }, Journey { starts: [last], goals: [0] }]
+  ways
+    .map(journey => {
+      route = journeys.find_route(station, conditions, journey) else return "no route"
+      route.legs.map(leg => station.equipment[leg.equipment].tag).join(" ")
+    })
+    .join(", ")
+}
+
+const widths = "\nwidth A 55cm\nwidth B 120cm\nwidth C 90cm"
+
+test "the widest gate is chosen, wherever it is in its bank" {
+  bank = each("A B C", "A C B", "B A C", "B C A", "C A B", "C B A")
+  expect there_and_back("1 : =[{bank}]={widths}") == "B, B"
+}
+
+test "a gate with no width is narrower than any that has one" {
+  expect there_and_back("1 : =[A B C]=\nwidth B 1cm") == "B, B"
+}
+
+test "a tie goes to the gate that's drawn furthest left, in both directions" {
+  expect there_and_back("1 : =[C B A]=") == "C, C"
+  expect there_and_back("1 : =[C B A]=\nwidth A 90cm\nwidth B 90cm\nwidth C 55cm") == "B, B"
+}
+
+test "a closed gate is passed over for the next widest" {
+  expect there_and_back("1 : =[A B C]={widths}", ["B"]) == "C, C"
+  expect there_and_back("1 : =[A B C]={widths}", ["B", "C"]) == "A, A"
+  expect there_and_back("1 : =[A B C]={widths}", ["A", "B", "C"]) == "no route, no route"
+}
+
+test "so is a gate that only goes the other way" {
+  expect there_and_back("1 : =[A B> C]={widths}") == "B, C"
+  expect there_and_back("1 : =[A> <B C>]={widths}") == "C, B"
+}
+
+test "nothing outside the bank stands in for its gate, however wide it is" {
+  expect there_and_back("1 : =[A C]=[B]={widths}") == "C B, B C"
+  expect there_and_back("1 : =[A C]=\{B}=\nsketch Far\n1 : \{B}={widths}") == "C B, B C"
+}
