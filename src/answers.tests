@@ -2,10 +2,14 @@
 import ./generated { Fixture, Spot }
 import ./moves { Move, Passenger, distances }
 
-pub data Model { fixtures: List<Fixture>, moves: List<Move> }
+pub data Model { fixtures: List<Fixture>, moves: List<Move>, is_step_free: Bool }
 
 pub fn Model.new(fixtures: [Fixture], passenger: Passenger) -> Model {
-  Model { fixtures: copy fixtures, moves: moves.all_moves(fixtures, passenger) }
+  Model {
+    fixtures: copy fixtures,
+    moves: moves.all_moves(fixtures, passenger),
+    is_step_free: passenger.step_free,
+  }
 }
 
 pub fn Model.reached(self, starts: [Spot]) -> Map<Spot, Int> {
@@ -16,6 +20,26 @@ pub fn Model.reached(self, starts: [Spot]) -> Map<Spot, Int> {
 pub fn Model.shortest(self, starts: [Spot], goals: [Spot]) -> Int? {
   reached = @reached(starts)
   goals.filter_map(goal => reached.get(goal).map(count => Int(count))).min()
+}
+
+// What the directions should name for a move that's possible. Only a bank of gates gives a choice,
+// and its moves are listed from left to right.
+pub fn Model.tag_to_name(self, wanted: Move) -> Text? {
+  choices = @moves.filter(
+    move => move.is_possible()
+      and move.piece?.slot == wanted.piece?.slot
+      and (move.from, move.to) == (wanted.from, wanted.to)
+  )
+
+  if @is_step_free {
+    for cm in reverse 1..=3 {
+      if choices.first_where(move => move.piece?.state.width == cm) is some(widest) {
+        return widest.tag()
+      }
+    }
+  }
+
+  choices[0].tag()
 }
 
 // Breaks each elevator in turn. Those that matter are named in the order that they're met.

@@ -22,7 +22,7 @@ pub fn follow(model: Model, steps: [Str]) -> (Spot, Spot) {
   (start, end)
 }
 
-// A step has to describe a move that the passenger can walk to, and can make.
+// A step has to describe a move that the passenger can walk to, and can make, by the right gate.
 fn Walker.after(self, model: Model, number: Int, step: Str) -> Walker {
   area = model.area_of(@spot)
   for move in model.moves {
@@ -31,6 +31,7 @@ fn Walker.after(self, model: Model, number: Int, step: Str) -> Walker {
 
     place = 2 * piece.slot + 1
     if step == "{number}. {@go_to(model, place)} {piece.name()}. {words_for(model, piece, move)}" {
+      expect model.tag_to_name(move) == piece.tag
       return Walker { spot: move.to, place }
     }
   }

@@ -2,7 +2,7 @@
 import server/scenarios { CommandResult, run_command, start_command, write_file }
 import ./answers { Model }
 import ./following
-import ./generated { Fixture, Fixtures, Floor, Shape, Spot, State }
+import ./generated { Arrow, Fixture, Fixtures, Floor, Measurement, Shape, Spot, State }
 import ./moves { Passenger }
 import ./timetables { Length, Lines, Tick, Timetable }
 
@@ -1088,18 +1088,21 @@ test "timed outages give the answers of a model that tries every minute" (
 }
 
 // A generated station often has no route at any time, or one that needs nothing. Here, every
-// journey passes one of two gates, and then three more.
+// journey passes one of two gates, of which the second is wider, and then three more.
 fn gauntlet() -> List<Fixture> {
   open = State { is_closed: false, width: none, slope: none }
   gate: Shape = :gates(0, :either, none)
   shapes: List<Shape> = [:gates(0, :either, :either), gate, gate, gate]
-  shapes.map(shape => Fixture { shape, states: [open, open] })
+  shapes.map(shape => Fixture { shape, states: [open, State { ..open, width: 1 }] })
 }
 
-test "timed outages of a row of gates give that model's answers too" (lines: Lines, length: Length)
-    with scenarios {
+test "timed outages of a row of gates give that model's answers too" (
+  lines: Lines,
+  length: Length,
+  step_free: Bool,
+) with scenarios {
   timetable = Timetable(gauntlet(), lines)
-  passenger = Passenger { step_free: false, avoids: none, width: none, steepest: none }
+  passenger = Passenger { step_free, avoids: none, width: none, steepest: none }
   (near, far) = (Spot { floor: 0, slot: 0 }, Spot { floor: 0, slot: 4 })
   with_tool(() => {
     write_station(gauntlet(), [], [])
@@ -1108,6 +1111,30 @@ test "timed outages of a row of gates give that model's answers too" (lines: Lin
       booking = Booking { timetable, passenger, from, length: length.minutes }
       check_booking(booking, near, far)
       check_booking(booking, far, near)
+    }
+  })
+}
+
+// A generated station seldom has a choice of gates on a route. Here, every journey has two banks.
+test "a passenger is sent through the gates that the model chooses" (
+  arrows: [Arrow; 2],
+  near_states: [State; 2],
+  far_states: [State; 2],
+  width: Measurement?,
+) with scenarios {
+  fixtures: List<Fixture> = [
+    Fixture { shape: :gates(0, arrows[0], :either), states: near_states },
+    Fixture { shape: :gates(0, :either, arrows[1]), states: far_states },
+  ]
+  with_tool(() => {
+    write_station(fixtures, [], [])
+    for step_free in [true, false] {
+      passenger = Passenger { step_free, avoids: none, width, steepest: none }
+      (model, options) = (Model(fixtures, passenger), write_situation(fixtures, passenger))
+      for (start, goal) in [(0, 1), (1, 0), (1, 2), (2, 1), (0, 2), (2, 0)] {
+        (from, to) = (Spot { floor: 0, slot: start }, Spot { floor: 0, slot: goal })
+        check_route(model, [from], [to], "--from {from.name()} --to {to.name()} {options}")
+      }
     }
   })
 }

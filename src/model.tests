@@ -9,6 +9,7 @@ import ./measures { Slope, Width }
 import ./moves { Passenger, distances, tags_of }
 import ./plans { Outages }
 import ./reader
+import ./search
 import ./station { Station }
 
 fn conditions_for(fixtures: [Fixture], passenger: Passenger) -> Conditions {
@@ -61,11 +62,19 @@ fn compare(station: Station, conditions: Conditions, model: Model, from: Spot, t
     expect leg.entry.area == route.area_after(index)
     expect moves.any(
       move => move.is_possible()
+        and move.tag() == model.tag_to_name(move)
         and move.tag() == station.equipment[leg.equipment].tag
         and station.areas[leg.entry.area].place_names.has(move.from.name())
         and station.areas[leg.exit.area].place_names.has(move.to.name())
     )
   }
+
+  // Choosing the gates has changed nothing else. A bank's gates are all drawn at its bracket.
+  usable = station.equipment.map(piece => conditions.allows(piece))
+  plain = search.shortest_route(station, usable, journey.starts, journey.goals)
+    else panic("there's a route")
+  expect route.legs.map(leg => (station.equipment[leg.equipment].at, leg.entry.at, leg.exit.at))
+    == plain.legs.map(leg => (station.equipment[leg.equipment].at, leg.entry.at, leg.exit.at))
 
   elevators = tags_of(moves, move => move.piece?.kind == :elevator).keys()
   vital = elevators.filter(
