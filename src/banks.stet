@@ -1,33 +1,145 @@
 // Chooses among the gates of a bank, which are those that are drawn in one pair of brackets.
+import ./as_drawn
 import ./conditions { Conditions }
+import ./grid { Grid, Label }
 import ./measures { Width }
 import ./search { Leg, Route }
-import ./station { Station }
+import ./station { Equipment, Station }
+
+part banks_proofs
+
+spec fn is_in_bank(grid: Grid, bank: Label, piece: Equipment) -> Bool {
+  piece.kind == :gate and bank.kind == :gates and any word in bank.text.word_list() {
+    as_drawn.is_gate_for(grid, bank, word, piece.tag, piece.stops)
+  }
+}
+
+spec fn share_a_bank(grid: Grid, one: Equipment, other: Equipment) -> Bool {
+  any bank in grid.labels {
+    is_in_bank(grid, bank, one) and is_in_bank(grid, bank, other)
+  }
+}
+
+spec fn go_the_same_way(one: Leg, other: Leg) -> Bool {
+  one.entry.at.column < one.exit.at.column and other.entry.at.column < other.exit.at.column
+    or one.entry.at.column > one.exit.at.column and other.entry.at.column > other.exit.at.column
+}
+
+pub spec fn can_take(station: Station, conditions: Conditions, leg: Leg) -> Bool {
+  search.is_leg(station, leg) and conditions.is_suitable(station.equipment[leg.equipment])
+}
+
+// The leg's gate is wider than the other's, or else is as wide and doesn't come after it.
+spec fn ranks_first(station: Station, leg: Leg, other: Leg) -> Bool {
+  gate = station.equipment.get(leg.equipment) else return false
+  rival = station.equipment.get(other.equipment) else return false
+  match (gate.width, rival.width) {
+    (some(width), some(rival_width)) =>
+      width.cm > rival_width.cm or width.cm == rival_width.cm and leg.equipment <= other.equipment
+    (some(_), none) => true
+    (none, some(_)) => false
+    (none, none) => leg.equipment <= other.equipment
+  }
+}
+
+// No gate in the same brackets that the passenger could pass in the same direction is better.
+pub spec fn is_widest(station: Station, conditions: Conditions, leg: Leg) -> Bool {
+  gate = station.equipment.get(leg.equipment) else return false
+  every other: Leg {
+    if can_take(station, conditions, other)
+        and share_a_bank(station.drawing, gate, station.equipment[other.equipment])
+        and go_the_same_way(leg, other) {
+      ranks_first(station, leg, other)
+    }
+  }
+}
+
+// The legs are the same, or else go through gates from the same spot to the same spot.
+spec fn differs_only_in_gate(station: Station, leg: Leg, other: Leg) -> Bool {
+  leg == other
+    or station.equipment.get(leg.equipment)?.kind == :gate
+      and station.equipment.get(other.equipment)?.kind == :gate
+      and leg.entry.at == other.entry.at
+      and leg.entry.area == other.entry.area
+      and leg.exit.at == other.exit.at
+      and leg.exit.area == other.exit.area
+}
 
 // Changes each gate on the route for the widest of its bank that the passenger can use.
 pub fn through_widest_gates(station: Station, conditions: Conditions, route: Route) -> Route {
+  proved require every leg in route.legs { can_take(station, conditions, leg) }
+  claim every leg in result.legs {
+    can_take(station, conditions, leg) and is_widest(station, conditions, leg)
+  }
+
+  // Only the gates change.
+  claim result.start == route.start and result.legs.size == route.legs.size
+  claim every index, leg in route.legs { differs_only_in_gate(station, leg, result.legs[index]) }
+
   Route { start: route.start, legs: route.legs.map(leg => widest_gate(station, conditions, leg)) }
 }
 
 fn widest_gate(station: Station, conditions: Conditions, leg: Leg) -> Leg {
+  proved require can_take(station, conditions, leg)
+  claim can_take(station, conditions, result) and differs_only_in_gate(station, leg, result)
+  claim is_widest(station, conditions, result)
+
   if station.equipment[leg.equipment].kind != :gate { return leg }
 
   var best = leg
-  for index in station.nearby[leg.entry.area] {
-    piece = station.equipment[index]
-    if piece.kind != :gate or not conditions.allows(piece) { continue }
+  choices = gates_beside(station, conditions, leg)
+  for at, other in choices {
+    invariant can_take(station, conditions, best) and is_beside(station, leg, best)
+    invariant every done in choices[..at] { ranks_first(station, best, done) }
 
-    for other in search.legs_by(station, index, leg.entry.area) {
-      // A bank's gates all lead from one end of its brackets to the other.
-      if other.entry.at == leg.entry.at
-          and other.exit.at == leg.exit.at
-          and is_better(station, index, best.equipment) {
-        best = other
-      }
+    if is_better(station, other.equipment, best.equipment) { best = other }
+  }
+
+  // Gates that stop at the same marks join the same areas, and none in the brackets was missed.
+  proof gates_stop_on_floors(station, leg)
+  proof gates_stop_on_floors(station, best)
+  prove every other: Leg {
+    if can_take(station, conditions, other)
+        and share_a_bank(
+          station.drawing,
+          station.equipment[best.equipment],
+          station.equipment[other.equipment],
+        )
+        and go_the_same_way(best, other) {
+      is_beside(station, best, other)
     }
+  } by {
+    bank_is_beside(station, best, other)
   }
 
   best
+}
+
+// The ways through a leg's bank that the passenger can use. A bank's gates all lead from one end of
+// its brackets to the other.
+fn gates_beside(station: Station, conditions: Conditions, leg: Leg) -> List<Leg> {
+  claim every other: Leg {
+    result.has(other) == (can_take(station, conditions, other) and is_beside(station, leg, other))
+  }
+
+  var found = List<Leg>()
+  nearby = station.nearby[leg.entry.area]
+  for at, index in nearby {
+    invariant every other: Leg {
+      found.has(other)
+        == (nearby[..at].has(other.equipment)
+          and can_take(station, conditions, other)
+          and is_beside(station, leg, other))
+    }
+
+    piece = station.equipment[index]
+    if piece.kind != :gate or not conditions.allows(piece) { continue }
+
+    ways = search.legs_by(station, index, leg.entry.area)
+    found.append(ways.filter(way => way.entry.at == leg.entry.at and way.exit.at == leg.exit.at))
+  }
+
+  found
 }
 
 // Equipment is in reading order, so a tie goes to the gate that's drawn further left.
