@@ -40,3 +40,19 @@ awk 'BEGIN {
 }' > tower
 "$PROGRAM" route tower --from 'Floor    1' --to 'Floor 2000' > out
 expect_count 1 'ride down to 2000'
+
+# A hall with 500 banks of 20 gates. Each bank's widest is its last, which is closed in the first.
+awk 'BEGIN {
+  printf "station Gates\nsketch Main\nHall : (West)"
+  for (bank = 1; bank <= 500; bank++) {
+    printf "=["
+    for (gate = 1; gate <= 20; gate++) printf " B%dG%d", bank, gate
+    printf "]"
+  }
+  print "=(East)"
+  for (bank = 1; bank <= 500; bank++)
+    for (gate = 1; gate <= 20; gate++) print "width B" bank "G" gate " " 50 + gate "cm"
+}' > gates
+"$PROGRAM" route gates --from East --to West --step-free --closed B1G20 > out
+expect_count 499 'G20. Pass through it.'
+expect_count 1 'gate B1G19. Pass through it.'
