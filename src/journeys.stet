@@ -19,6 +19,7 @@ pub spec fn will_do(
     and every leg in route.legs { conditions.is_suitable(station.equipment[leg.equipment]) }
 }
 
+// The route to give directions for.
 pub fn find_route(station: Station, conditions: Conditions, journey: Journey) -> Route? {
   claim if result is some(route) { will_do(station, conditions, journey, route) }
 
@@ -55,11 +56,27 @@ pub fn find_route(station: Station, conditions: Conditions, journey: Journey) ->
     }
   }
 
-  usable = usable_equipment(station, conditions)
-  shortest = try search.shortest_route(station, usable, journey.starts, journey.goals)
+  shortest = try shortest_route(station, conditions, journey)
   if not conditions.needs.step_free { return shortest }
 
   banks.through_widest_gates(station, conditions, shortest)
+}
+
+// It takes the first gate of each bank that will do, which is enough to judge access and risks.
+pub fn shortest_route(station: Station, conditions: Conditions, journey: Journey) -> Route? {
+  claim if result is some(route) { will_do(station, conditions, journey, route) }
+  claim every other: Route {
+    if will_do(station, conditions, journey, other) {
+      result is some(route) and route.legs.size <= other.legs.size
+    }
+  }
+
+  search.shortest_route(
+    station,
+    usable_equipment(station, conditions),
+    journey.starts,
+    journey.goals,
+  )
 }
 
 pub spec fn takes(legs: [Leg], equipment: Size) -> Bool {

@@ -213,6 +213,10 @@ fn run(command: Command) -> Report {
     is_heeded(station, command, conditions)
   }
 
+  claim before journeys.shortest_route(station, conditions, _) {
+    is_heeded(station, command, conditions)
+  }
+
   claim before journeys.vital_elevators(station, conditions, _, _) {
     is_heeded(station, command, conditions)
   }

@@ -9,7 +9,6 @@ import ./measures { Slope, Width }
 import ./moves { Passenger, distances, tags_of }
 import ./plans { Outages }
 import ./reader
-import ./search
 import ./station { Station }
 
 fn conditions_for(fixtures: [Fixture], passenger: Passenger) -> Conditions {
@@ -70,9 +69,7 @@ fn compare(station: Station, conditions: Conditions, model: Model, from: Spot, t
   }
 
   // Choosing the gates has changed nothing else. A bank's gates are all drawn at its bracket.
-  usable = station.equipment.map(piece => conditions.allows(piece))
-  plain = search.shortest_route(station, usable, journey.starts, journey.goals)
-    else panic("there's a route")
+  plain = journeys.shortest_route(station, conditions, journey) else panic("there's a route")
   expect route.legs.map(leg => (station.equipment[leg.equipment].at, leg.entry.at, leg.exit.at))
     == plain.legs.map(leg => (station.equipment[leg.equipment].at, leg.entry.at, leg.exit.at))
 

@@ -118,7 +118,7 @@ fn way_report(
   way: Str,
   journey: Journey,
 ) -> Report {
-  route = journeys.find_route(station, conditions, journey) else {
+  route = journeys.shortest_route(station, conditions, journey) else {
     var text = "  {way} has no route.\n"
     for line in explain_no_route(station, conditions, forecast, journey) {
       text.add("    {line}\n")
