@@ -280,6 +280,17 @@ only tested.
 Turning `--from`, `--to`, the entrances and the platforms into starts and goals is only tested. So
 are the rest of the wording, putting the answer together and the exit code.
 
+**A step-free route has the widest gates.**
+
+- With `--step-free`, no gate in the same brackets as one on the route is wider, if the passenger
+  could use it in the same direction. A gate with no width counts as narrower than any that has one.
+- Choosing the gates changes nothing but gates, and each is entered and left at the same spots as
+  the one that it replaces. So it never makes a route longer or takes it away, and all that's proved
+  above holds of the route with its chosen gates.
+
+A tie is proved to go to the gate that comes first in the station's list. That this is the one drawn
+furthest left is only tested, and so is the choice of gate without `--step-free`.
+
 **When there's no route, the explanation is true.**
 
 - Access ends in areas that the passenger can reach. Each block joins such an area to others that
@@ -303,6 +314,7 @@ Turning dates into minutes and back is only tested, and so is putting these time
 **The tests** include generated stations of three floors, with several sketches, slanted lines,
 banks of gates, entrances and platforms. They're drawn, given to `route` and `platforms`, and the
 answers are compared with a plain model that never sees the drawing. A simulated passenger follows
-the printed directions through that model, and has to arrive. Generated timed outages are compared
-with a model that tries every minute. Scripts run a station of 500 sketches, and a year's plan of
-2,000 lines for 20 platforms and 100 pieces of equipment.
+the printed directions through that model, and has to arrive by the gates that the model chooses.
+Generated timed outages are compared with a model that tries every minute. Scripts run a station of
+500 sketches, one of 500 banks of 20 gates, and a year's plan of 2,000 lines for 20 platforms and
+100 pieces of equipment.
