@@ -235,10 +235,17 @@ to be drawn as stairs between two floors.
 
 ## What's proved, and what's tested
 
-These are proved for every station, whenever the program gives an answer.
+The rules below are proved for every station, whenever the program gives an answer. They cover what
+it works out, from the input as it was read. The jobs before and after that are only tested:
 
-**The equipment is as it's drawn.** This holds of the station that the commands use, after every
-change that's made to it. [as_drawn.stet](src/as_drawn.stet) has the exact terms.
+- **Reading the input.** That's turning a sketch's text into marks and areas, and reading widths,
+  slopes, places, sides, options, periods, dates and reasons. It includes deciding which files are
+  refused, and where a journey starts and ends. So the rules on widths, for example, go by the widths
+  that `areas` shows.
+- **Printing the answer.** That's printing the route, the gates, the risks, the blocks and the times
+  that were found, and giving the exit code. Of the wording, only the steps are proved, as below.
+
+**The equipment is as it's drawn.** [as_drawn.stet](src/as_drawn.stet) has the exact terms.
 
 - An elevator stops at every door mark of its own unbroken shaft, on that side, and nowhere else.
   No door mark is left without an elevator.
@@ -250,21 +257,18 @@ change that's made to it. [as_drawn.stet](src/as_drawn.stet) has the exact terms
 - Each piece has a tag that's written on it, and no two tags match.
 - No row is taken for a floor unless it has a mark on it.
 
-The proof starts from the marks and areas. Turning the text into those is only tested, and so are
-recording widths, slopes, places and sides, and which drawings are refused. That a tag has only
-capitals and digits is checked at run time.
+That a tag has only capitals and digits is checked at run time.
 
 **Needs and outages are heeded.**
 
 - Routes, risks and dead ends are worked out with every need on the command line, and no other.
-  What's closed is exactly what `--closed` names, or a line of an outage file names before its
-  period or colon, if that line has no period or one that touches the visit.
+- Equipment is closed exactly when `--closed` names it, or an outage line does that has no period or
+  one that touches the visit. Only the names before the line's period or colon count, and never one
+  in its reason.
 - The visit starts at the last `--at`, and lasts for the last `--allow`, or else 30 minutes.
-- Reading a list or a file closes nothing that it doesn't name, and opens nothing. A list is refused
-  exactly when it has a name that means nothing.
+- A list of equipment to close is refused exactly when it has a name that the station doesn't have.
 
-Parsing the options and the periods, choosing each outage's reason and which files are refused are
-only tested.
+Which reason is shown for a closure is only tested.
 
 **Routes are right.**
 
@@ -277,19 +281,16 @@ only tested.
 - Each piece of equipment on the route has a step that names it, with the heading from where the
   passenger last got off, up or down, the floor and the doors. The last step heads for the goal.
 
-Turning `--from`, `--to`, the entrances and the platforms into starts and goals is only tested. So
-are the rest of the wording, putting the answer together and the exit code.
+**A step-free route has the widest gates that the passenger can use.**
 
-**A step-free route has the widest gates.**
+- With `--step-free`, each gate on the route is the widest in its bank of those that are open for
+  the visit and go the passenger's way. A gate with no recorded width counts as narrower than any
+  that has one. That doesn't make it wide enough, which only `--width` does.
+- Choosing the gates only swaps one gate for another in the same bank. So it never makes a route
+  longer or takes it away, and the rules above still hold of the route.
 
-- With `--step-free`, no gate in the same brackets as one on the route is wider, if the passenger
-  could use it in the same direction. A gate with no width counts as narrower than any that has one.
-- Choosing the gates changes nothing but gates, and each is entered and left at the same spots as
-  the one that it replaces. So it never makes a route longer or takes it away, and all that's proved
-  above holds of the route with its chosen gates.
-
-A tie is proved to go to the gate that comes first in the station's list. That this is the one drawn
-furthest left is only tested, and so is the choice of gate without `--step-free`.
+That a tie goes to the gate drawn furthest left is only tested, and so is the choice of gate without
+`--step-free`.
 
 **When there's no route, the explanation is true.**
 
@@ -297,19 +298,17 @@ furthest left is only tested, and so is the choice of gate without `--step-free`
   they can't reach, and has at least one reason. Its reasons are exactly the ones that are true.
 - Any route that could be taken with no needs and no outages meets one of the blocks.
 
-That every block leads toward the goal is only tested. So are the note about a shaft that passes a
-floor, and putting the explanation into words.
+That every block leads toward the goal is only tested, and so is the note about a shaft that passes a
+floor.
 
 **The times that are found are right.**
 
 - Nothing on a route is closed during the visit, or before the time that its directions hold until.
   If no such time is found, nothing on it closes in the 24 hours after the visit.
-- That time is at most 24 hours after the visit. The piece that's found does close then, and nothing
-  that's met before it does.
-- Asking again at the next time would give a route, and no minute between `--at` and it would. None
-  is found exactly when there's none in 365 days.
-
-Turning dates into minutes and back is only tested, and so is putting these times into the answer.
+- That time is at most 24 hours after the visit ends. The piece that's named does close then, and
+  is the first on the route that does.
+- There's a route at the next time that's given, and at no minute between `--at` and it. A next time
+  is found whenever there's one within 365 days.
 
 **The tests** include generated stations of three floors, with several sketches, slanted lines,
 banks of gates, entrances and platforms. They're drawn, given to `route` and `platforms`, and the
