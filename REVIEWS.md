@@ -44,3 +44,62 @@ otherwise.
    `B: elevator B door fault. ETA: 14:00` gets "elevator B is in this line's reason, and so would stay
    open", though it wouldn't. `B: A new rope is due: Monday` is refused too, for elevator A. Both err
    on the safe side, and an earlier ticket says to keep the refusals.
+
+## 2027-01-09, at 6369822
+**No bug was found.** This review looked where the one above didn't, and that one's list still stands.
+
+### What was tried
+- 30,000 generated drawings of two to five floors, with crossings, slanted lines, gaps, gates,
+  passages and stray marks. None caused a panic. For the 5,561 that were accepted, a separate reader
+  of the drawing found the same equipment and stops as `areas`. A sample of the refusals was sound.
+- 22,128 journeys through those, with mixed needs and timed outages around a leap day, against a
+  separate model. The steps, risks, blocks' reasons and times agreed, in `route` and `platforms`.
+- Slips on the command line, such as `--step-free=no`, `--closed A B` or an option with no value, and
+  outage files in UTF-16 or with odd line breaks. All were refused. A full disk gives exit code 3.
+- 2,000 random outages with no route all year, for 20 platforms and up to 79 elevators on 20 floors,
+  took 2.3 seconds at worst. A file of 100,000 past outages took 1.9 seconds.
+- README.md's five example commands print what it shows.
+
+### For the owner to decide
+These are limits, worst first. Each was seen, at Harbour Road unless it says otherwise.
+
+1. **The risk line leaves out an elevator that can strand someone who follows the directions.** Risks
+   are judged before setting off, from any start, as rule 6 in NOTES.md allows.
+   - `--to "Platform 1" --step-free` starts at High Street and rides A, but only names B as a risk.
+     If A fails, there's no route from High Street. The other way starts at Dock Lane, which the
+     answer doesn't mention.
+   - Below, `--from Out --to P --step-free` goes through G1 to A, and "doesn't depend on any one
+     elevator". If A has failed, the passenger is shut in the lobby, behind a one-way gate.
+
+     ```text
+     Street : |>(Lobby)[<G1]=(Out)=[G2>]=<|
+            : |A                          |B
+     Tracks : |>=======(P)===============<|
+     ```
+
+   Should the line say what the alternative is, or that it has to be chosen before setting off?
+2. **`--step-free` takes a ramp of any slope, and doesn't give the slope.** In a small station whose
+   elevator is closed, the step for a ramp that's recorded as 1:4 is just "Follow it down to Tracks".
+   Only `--steepest` sets a limit, and a passenger may not know theirs. Should the step give it?
+3. **A second period for the same equipment is lost if it's written in the reason.** With
+   `B [until 2027-03-06 09:00]: door fault, [from 2027-03-06 09:30]: rope change`, a step-free visit
+   to Platform 1 at 10:00 that day is sent to B, under `Closed: nothing`. README.md says that a time
+   in a reason sets nothing, but also that what looks like two outages run together is refused.
+4. **A block can be listed although clearing it would never give a route.** Below,
+   `--from Out --to P --closed S1,S2` lists both stairs alike. But beyond S2 there's only an escalator
+   that goes the other way. NOTES.md allows for more blocks behind one, and also says that only what
+   leads toward the goal is listed.
+
+   ```text
+   Street : (Out)=========
+          :   #S1     #S2
+   Mezz   :   #   (Exit hall)
+          :   #    ^E1
+   Tracks : (P)===========
+   ```
+5. **Where both of an elevator's doors open on one area, as with `<+>`, the left one is named.** In a
+   small station, a passenger who comes from the east is sent around the shaft to its west door.
+6. **Two kinds of name are refused, with an unhelpful message.** In small stations:
+   - `(Platform 1: northbound)` can be drawn, but `platform Platform 1: northbound` gets `"n" isn't a
+     mark of a sketch`. README.md doesn't say that a statement can't have a colon and a space.
+   - `--from GİRİŞ` doesn't find `(Giriş)`, since case is matched without Turkish's rules for i.
