@@ -58,6 +58,30 @@ pub fn Model.risk(self, starts: [Spot], goals: [Spot]) -> Text {
   "is cut off if {names.join(" or ")} fails"
 }
 
+// Breaks each elevator as the passenger reaches it. If that strands them they have to have been
+// warned, once, and otherwise not at all.
+pub fn Model.warnings(self, starts: [Spot], goals: [Spot], taken: [Move]) -> List<Text> {
+  risk = @risk(starts, goals)
+  var lines: List<Text> = ["This journey {risk}."]
+  for ride in taken {
+    piece = ride.piece else continue
+    if piece.kind != :elevator { continue }
+
+    left = distances(@moves, [ride.from], move => move.is_possible() and move.piece != piece)
+    is_stranded = not goals.any(goal => left.has(goal))
+    if risk.contains("{piece.name()} ") {
+      expect is_stranded
+    } else if is_stranded {
+      lines.push(
+        "But if {piece.name()} has failed when you reach it, "
+          + "there is no route from {@label(ride.from)}."
+      )
+    }
+  }
+
+  lines
+}
+
 // The spots that can be walked to from this one, from left to right.
 pub fn Model.area_of(self, spot: Spot) -> List<Spot> {
   distances(@moves, [spot], move => move.piece is none).keys().sorted_by(each => each.slot)

@@ -6,24 +6,27 @@ import ./moves { Move }
 // `place` orders things from left to right: a spot's is twice its slot, and a fixture's one more.
 data Walker { spot: Spot, place: Int }
 
-// Follows every step, and returns the spots where the directions start and end.
-pub fn follow(model: Model, steps: [Str]) -> (Spot, Spot) {
+// Where the directions start and end, and the move that each step between those makes.
+pub data Trip { start: Spot, moves: List<Move>, end: Spot }
+
+pub fn follow(model: Model, steps: [Str]) -> Trip {
   spots = generated.all_spots(model.fixtures)
   start = spots.first_where(spot => steps[0] == "1. Start at {spot.name()} ({spot.floor}).")
     else panic("the passenger can't find where to start: {steps[0]}")
 
   var walker = Walker { spot: start, place: 2 * start.slot }
-  for index in 1..steps.size - 1 { walker = walker.after(model, index + 1, steps[index]) }
+  var moves = List<Move>()
+  for index in 1..steps.size - 1 { moves.push(walker.make(model, index + 1, steps[index])) }
 
   last = steps[steps.size - 1]
   end = model.area_of(walker.spot).first_where(
     spot => last == "{steps.size}. {walker.go_to(model, 2 * spot.slot)} {spot.name()}."
   ) else panic("the passenger is lost near {walker.spot.name()}: {last}")
-  (start, end)
+  Trip { start, moves, end }
 }
 
 // A step has to describe a move that the passenger can walk to, and can make, by the right gate.
-fn Walker.after(self, model: Model, number: Int, step: Str) -> Walker {
+fn Walker.make(edit self, model: Model, number: Int, step: Str) -> Move {
   area = model.area_of(@spot)
   for move in model.moves {
     piece = move.piece else continue
@@ -32,7 +35,8 @@ fn Walker.after(self, model: Model, number: Int, step: Str) -> Walker {
     place = 2 * piece.slot + 1
     if step == "{number}. {@go_to(model, place)} {piece.name()}. {words_for(model, piece, move)}" {
       expect model.tag_to_name(move) == piece.tag
-      return Walker { spot: move.to, place }
+      self = Walker { spot: move.to, place }
+      return move
     }
   }
 

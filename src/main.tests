@@ -2,7 +2,7 @@
 import server/scenarios { CommandResult, run_command, start_command, write_file }
 import ./answers { Model }
 import ./following
-import ./generated { Arrow, Fixture, Fixtures, Floor, Measurement, Shape, Spot, State }
+import ./generated { Arrow, Fixture, Fixtures, Floor, Landing, Measurement, Shape, Spot, State }
 import ./moves { Passenger }
 import ./timetables { Length, Lines, Tick, Timetable }
 
@@ -1038,11 +1038,10 @@ fn check_route(model: Model, starts: [Spot], goals: [Spot], arguments: Str) {
     return
   }
 
-  steps = lines[..lines.size - 2]
-  (start, end) = following.follow(model, steps)
-  expect answer.exit_code == 0 and starts.has(start) and goals.has(end)
-  expect steps.size == shortest + 2
-  expect lines[lines.size - 1] == "This journey {model.risk(starts, goals)}."
+  trip = following.follow(model, lines[..shortest + 2])
+  expect answer.exit_code == 0 and starts.has(trip.start) and goals.has(trip.end)
+  expect lines[shortest + 2..].join("\n")
+    == "\n" + model.warnings(starts, goals, trip.moves).join("\n")
 }
 
 test "a passenger who follows the words arrives, by the best entrance" (
@@ -1174,10 +1173,12 @@ fn check_booking(booking: Booking, from: Spot, to: Spot) {
     return
   }
 
-  expect answer.exit_code == 0 and following.follow(model, lines[5..shortest + 7]) == (from, to)
-  expect lines[shortest + 8] == "This journey {model.risk([from], [to])}."
+  trip = following.follow(model, lines[5..shortest + 7])
+  expect answer.exit_code == 0 and (trip.start, trip.end) == (from, to)
+  var ending = model.warnings([from], [to], trip.moves)
   names = equipment_used(arguments).split_text(", ").map(name => "{name}")
-  expect lines.get(shortest + 9) == booking.closing(names)
+  if booking.closing(names) is some(line) { ending.push(line) }
+  expect lines[shortest + 8..].join("\n") == ending.join("\n")
 }
 
 test "timed outages give the answers of a model that tries every minute" (
@@ -1248,6 +1249,33 @@ test "a passenger is sent through the gates that the model chooses" (
         (from, to) = (Spot { floor: 0, slot: start }, Spot { floor: 0, slot: goal })
         check_route(model, [from], [to], "--from {from.name()} --to {to.name()} {options}")
       }
+    }
+  })
+}
+
+// A generated station seldom has a choice of elevators. Here there are three, with gates between
+// them that may only go one way.
+test "a passenger is warned of just the elevators that would strand them" (
+  shafts: [[Landing; 3]; 3],
+  gates: [(Floor, Arrow); 2],
+  ways_in: Picks,
+) with scenarios {
+  shapes: List<Shape> = [
+    :elevator(shafts[0]),
+    :gates(gates[0].0, gates[0].1, none),
+    :elevator(shafts[1]),
+    :gates(gates[1].0, gates[1].1, none),
+    :elevator(shafts[2]),
+  ]
+  open = State { is_closed: false, width: none, slope: none }
+  fixtures = generated.valid_fixtures(shapes.map(shape => Fixture { shape, states: [open, open] }))
+  model = Model(fixtures, Passenger { step_free: false, avoids: none, width: none, steepest: none })
+  entrances = picked(fixtures, ways_in)
+  with_tool(() => {
+    write_station(fixtures, entrances, [])
+    for spot in generated.all_spots(fixtures) {
+      check_route(model, entrances, [spot], "--to {spot.name()}")
+      check_route(model, [spot], entrances, "--from {spot.name()}")
     }
   })
 }
