@@ -15,7 +15,7 @@
    way on an escalator or through a gate.
 5. I'm only told that there's no route when there is none, and then I'm told where access ends and
    what blocks it.
-6. An elevator is named as a risk exactly when its failure would leave no route.
+6. An elevator is named in a risk line exactly when its failure would leave no route.
 7. A sketch or an outage that can't be understood is refused, and never guessed at.
 8. No line of my station file is ever taken for a floor unless something is drawn on it.
 9. Nothing on a route is closed during the visit, or while I'm told that its directions hold.
@@ -27,6 +27,8 @@
     open for my visit and go my way.
 13. Choosing the gate never makes my route longer, and never takes it away.
 14. Whether an outage's reason is refused never depends on `--at`.
+15. I'm warned of an elevator on my route exactly when its failure would leave me no route from where
+    I board it. That's either in the risk line, or in a "But if" line after it.
 
 ## Other rules
 - A shaft divides a floor, unless the floor is drawn going around it.

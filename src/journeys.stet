@@ -127,7 +127,7 @@ pub fn vital_elevators(
     }
 
     if station.equipment[leg.equipment].kind == :elevator
-        and is_cut_off_without(station, conditions, journey, leg.equipment) {
+        and is_cut_off_without(station, conditions, journey.starts, journey.goals, leg.equipment) {
       vital.push_unique(leg.equipment)
     }
   }
@@ -135,17 +135,52 @@ pub fn vital_elevators(
   vital
 }
 
-fn is_cut_off_without(
+// If the leg's elevator has failed, someone who has come to board it has no route, even by going
+// back.
+pub spec fn would_strand(
+  station: Station,
+  conditions: Conditions,
+  goals: List<Size>,
+  leg: Leg,
+) -> Bool {
+  is_vital_elevator(station, conditions, Journey { starts: [leg.entry.area], goals }, leg.equipment)
+}
+
+// The legs whose elevator isn't among the `vital` ones, but can't be done without by someone who
+// has followed the route that far. They may be behind a one-way gate, or at the wrong entrance.
+pub fn stranding_legs(
   station: Station,
   conditions: Conditions,
   journey: Journey,
+  route: Route,
+  vital: [Size],
+) -> List<Leg> {
+  claim every leg: Leg {
+    result.has(leg)
+      == (route.legs.has(leg)
+        and not vital.has(leg.equipment)
+        and would_strand(station, conditions, journey.goals, leg))
+  }
+
+  route.legs.filter(
+    leg => station.equipment[leg.equipment].kind == :elevator
+      and not vital.has(leg.equipment)
+      and is_cut_off_without(station, conditions, [leg.entry.area], journey.goals, leg.equipment)
+  )
+}
+
+fn is_cut_off_without(
+  station: Station,
+  conditions: Conditions,
+  starts: [Size],
+  goals: [Size],
   equipment: Size,
 ) -> Bool {
-  claim result == every_route_takes(station, conditions, journey, equipment)
+  claim result == every_route_takes(station, conditions, Journey { starts, goals }, equipment)
 
   var usable = usable_equipment(station, conditions)
   usable[equipment] = false
-  search.shortest_route(station, usable, journey.starts, journey.goals) is none
+  search.shortest_route(station, usable, starts, goals) is none
 }
 
 pub spec fn can_reach(

@@ -221,6 +221,10 @@ fn run(command: Command) -> Report {
     is_heeded(station, command, conditions)
   }
 
+  claim before journeys.stranding_legs(station, conditions, _, _, _) {
+    is_heeded(station, command, conditions)
+  }
+
   claim before dead_ends.find(station, conditions, _, _) { is_heeded(station, command, conditions) }
 
   // So are when to come instead, and how long directions last.

@@ -46,8 +46,13 @@ pub fn route_report(station: Station, conditions: Conditions, from: End, to: End
   }
 
   steps = directions.describe(station, route, from.place_in(route.start), to.place_in(route.end()))
-  risk = describe_risk(station, journeys.vital_elevators(station, conditions, journey, route))
-  var text = "{heading}{steps}\nThis journey {risk}.\n"
+  vital = journeys.vital_elevators(station, conditions, journey, route)
+  var text = "{heading}{steps}\nThis journey {describe_risk(station, vital)}.\n"
+  for leg in journeys.stranding_legs(station, conditions, journey, route, vital) {
+    (name, area) = (station.equipment[leg.equipment].name(), station.areas[leg.entry.area].label())
+    text.add("But if {name} has failed when you reach it, there is no route from {area}.\n")
+  }
+
   if conditions.visit is some(visit)
       and closings.first_closing(station, conditions, visit, route) is some(closing) {
     name = station.equipment[route.legs[closing.leg].equipment].name()
