@@ -982,6 +982,81 @@ test "the warnings are in the order of the route, and name any area" with scenar
   })
 }
 
+test "a step-free passenger is told when a wider gate can't be used" with scenarios {
+  inward = """
+    Harbour Road: from High Street to Platform 1
+    Needs: step-free
+    Closed: gate G2
+
+    1. Start at High Street (Street).
+    2. Go east to elevator A. Enter by its west door, ride down to Concourse, and leave by the opposite door.
+    3. Go east to gate G1. Pass through it. It is 55cm wide. Gate G2, which is 90cm wide, can't be used.
+    4. Go east to elevator B. Enter by its west door, ride down to Tracks, and leave by the same door.
+    5. Go west to Platform 1.
+
+    This journey is cut off if elevator A or elevator B fails.
+
+    """
+  outward = """
+    Harbour Road: from Platform 1 to any entrance
+    Needs: step-free, a clear width of 50cm
+    Closed: gate G2
+
+    1. Start at Platform 1 (Tracks).
+    2. Go east to elevator B. Enter by its west door, ride up to Concourse, and leave by the same door.
+    3. Go west to gate G1. Pass through it. It is 55cm wide. Gate G2, which is 90cm wide, can't be used.
+    4. Go west to elevator A. Enter by its east door, ride up to Street, and leave by the opposite door.
+    5. Go west to High Street.
+
+    This journey is cut off if elevator B fails.
+
+    """
+  with_tool(() => {
+    options = "--step-free --closed G2"
+    expect run_command("route harbour --from 'High Street' --to 'Platform 1' {options}")
+      == CommandResult { stdout: inward }
+    expect run_command("route harbour --from 'Platform 1' --width 50cm {options}")
+      == CommandResult { stdout: outward }
+  })
+}
+
+test "they're told of the leftmost of the widest gates, and not of an equal one" with scenarios {
+  station = """
+    station Mill Lane
+    entrance Forecourt
+    platform Platform 1
+
+    sketch Ground
+    sides west east
+    Street : (Forecourt)==[G1 <G4 <G3 <G2]==(Hall)==[G5 G6]==(Platform 1)
+
+    width G4 80cm
+    width G3 90cm
+    width G2 90cm
+    width G5 90cm
+    width G6 90cm
+
+    """
+  expected = """
+    Mill Lane: from Forecourt to Platform 1
+    Needs: step-free
+    Closed: gate G5
+
+    1. Start at Forecourt (Street).
+    2. Go east to gate G1. Pass through it. Its width isn't recorded. Gate G3, which is 90cm wide, can't be used.
+    3. Go east to gate G6. Pass through it.
+    4. Go east to Platform 1.
+
+    This journey doesn't depend on any one elevator.
+
+    """
+  with_tool(() => {
+    write_file("gates", station)
+    expect run_command("route gates --from Forecourt --to 'Platform 1' --step-free --closed G5")
+      == CommandResult { stdout: expected }
+  })
+}
+
 // Generated stations, from the command line to what's printed
 
 data Pick { floor: Floor, slot: u8 }
