@@ -60,7 +60,21 @@ fn words_for(model: Model, piece: Piece, move: Move) -> Text {
     :ramp => "Follow it {climb}."
     :escalator => "Ride it {climb}."
     :stairs => "Take them {climb}."
-    :gate => "Pass through it."
+    :gate => "Pass through it.{if model.is_step_free { gate_warning(model, piece) } else { "" }}"
     :passage => "Follow it to its other end, in Part {model.sketch_of(move.to)}."
   }
+}
+
+// This goes by all that's drawn in the bank, whether or not it's open, and whichever way it goes.
+fn gate_warning(model: Model, gate: Piece) -> Text {
+  bank = generated.all_pieces(model.fixtures).filter(piece => piece.slot == gate.slot)
+  own = gate.state.width.map(cm => "It is {cm}cm wide.") else "Its width isn't recorded."
+  for cm in reverse 1..=3 {
+    if gate.state.width == cm { break }
+
+    widest = bank.first_where(piece => piece.state.width == cm) else continue
+    return " {own} Gate {widest.tag}, which is {cm}cm wide, can't be used."
+  }
+
+  ""
 }
