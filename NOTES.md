@@ -1,9 +1,7 @@
 # Notes
 
 ## Open questions
-- What if a bank's widest gate is closed, or only goes the other way? The ticket on the widest gate
-  makes no exception, but naming that gate would break rule 3 or 4. So the directions name the
-  widest one that the passenger can use, and don't mention the wider one.
+None.
 
 ## Rules that must always hold
 1. An elevator never serves a floor that its shaft merely passes through, and never opens on a side
@@ -29,6 +27,7 @@
 14. Whether an outage's reason is refused never depends on `--at`.
 15. I'm warned of an elevator on my route exactly when its failure would leave me no route from where
     I board it. That's either in the risk line, or in a "But if" line after it.
+16. With `--step-free`, I'm never sent through a gate without being told of a wider one in its bank.
 
 ## Other rules
 - A shaft divides a floor, unless the floor is drawn going around it.

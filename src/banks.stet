@@ -142,6 +142,66 @@ fn gates_beside(station: Station, conditions: Conditions, leg: Leg) -> List<Leg>
   found
 }
 
+// A gate with no recorded width counts as narrower than any that has one.
+spec fn is_as_wide(gate: Equipment, rival: Equipment) -> Bool {
+  rival.width is not some(other) or gate.width is some(width) and width.cm >= other.cm
+}
+
+// `wider` joins the same two spots as the leg's gate and is wider, and nothing in the brackets is
+// wider still. If it's none, nothing in the brackets is wider than the leg's gate.
+pub spec fn is_wider_gate(station: Station, leg: Leg, wider: Size?) -> Bool {
+  gate = station.equipment.get(leg.equipment) else return false
+  widest = station.equipment.get(wider else leg.equipment) else return false
+  (wider is none or spans(widest, leg) and not is_as_wide(gate, widest))
+    and every rival in station.equipment {
+      if share_a_bank(station.drawing, gate, rival) { is_as_wide(widest, rival) }
+    }
+}
+
+// The widest gate in a leg's bank, usable or not, if that's wider than the leg's own. Equipment is
+// in reading order, so a tie goes to the gate that's drawn furthest left.
+pub fn wider_gate(station: Station, leg: Leg) -> Size? {
+  proved require search.is_leg(station, leg)
+  claim is_wider_gate(station, leg, result)
+
+  var widest = leg.equipment
+  nearby = station.nearby[leg.entry.area]
+  for at, index in nearby {
+    invariant widest < station.equipment.size
+    invariant widest == leg.equipment
+      or spans(station.equipment[widest], leg)
+        and not is_as_wide(station.equipment[leg.equipment], station.equipment[widest])
+    invariant every done in nearby[..at] {
+      if spans(station.equipment[done], leg) {
+        is_as_wide(station.equipment[widest], station.equipment[done])
+      }
+    }
+
+    piece = station.equipment[index]
+    if spans(piece, leg) and is_wider(piece.width, station.equipment[widest].width) {
+      widest = index
+    }
+  }
+
+  // None of the gates in the brackets was missed.
+  prove every index, rival in station.equipment {
+    if share_a_bank(station.drawing, station.equipment[leg.equipment], rival) {
+      spans(rival, leg) and nearby.has(index)
+    }
+  } by {
+    bank_spans_leg(station, leg, index)
+  }
+
+  if widest == leg.equipment { none } else { widest }
+}
+
+// The piece is a gate between the two spots where the leg starts and ends.
+fn spans(piece: Equipment, leg: Leg) -> Bool {
+  piece.kind == :gate
+    and piece.stops.any(stop => stop.at == leg.entry.at)
+    and piece.stops.any(stop => stop.at == leg.exit.at)
+}
+
 // Equipment is in reading order, so a tie goes to the gate that's drawn further left.
 fn is_better(station: Station, gate: Size, rival: Size) -> Bool {
   (width, rival_width) = (station.equipment[gate].width, station.equipment[rival].width)

@@ -44,6 +44,22 @@ test "so is a gate that only goes the other way" {
   expect there_and_back("1 : =[A> <B C>]={widths}") == "C, B"
 }
 
+// The gate that a passenger who goes through A is warned of.
+fn wider_than_a(drawing: Str) -> Text? {
+  station = drawn(drawing)
+  a = station.equipment.find_where(piece => piece.tag == "A") else panic("A is drawn")
+  stops = station.equipment[a].stops
+  wider = try wider_gate(station, Leg { equipment: a, entry: stops[0], exit: stops[1] })
+  station.equipment[wider].tag
+}
+
+test "a warning names the bank's widest gate, and nothing outside the bank" {
+  expect wider_than_a("1 : =[{each("A B C", "C <B A", "B C A>")}]={widths}") == "B"
+  expect wider_than_a("1 : ={each("[A C]=[B]", "[B]=[C A]")}={widths}") == "C"
+  expect wider_than_a("1 : =[B]=[A]=[C]={widths}") is none
+  expect wider_than_a("1 : =[B A]={each("", "\nwidth A 1cm")}") is none
+}
+
 test "nothing outside the bank stands in for its gate, however wide it is" {
   expect there_and_back("1 : =[A C]=[B]={widths}") == "C B, B C"
   expect there_and_back("1 : =[A C]=\{B}=\nsketch Far\n1 : \{B}={widths}") == "C B, B C"

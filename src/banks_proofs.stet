@@ -23,3 +23,10 @@ proof fn bank_is_beside(station: Station, leg: Leg, other: Leg) {
   )
   claim is_beside(station, leg, other)
 }
+
+proof fn bank_spans_leg(station: Station, leg: Leg, index: Size) {
+  require search.is_leg(station, leg), index < station.equipment.size
+  require share_a_bank(station.drawing, station.equipment[leg.equipment], station.equipment[index])
+  claim spans(station.equipment[index], leg)
+  claim any stop in station.equipment[index].stops { stop.area == leg.entry.area }
+}

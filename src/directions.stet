@@ -1,5 +1,6 @@
 // Puts a route into words.
 import ./as_drawn
+import ./banks
 import ./search { Leg, Route }
 import ./station { Place, Sketch, Station, Stop }
 
@@ -44,23 +45,41 @@ spec fn ride(station: Station, leg: Leg) -> [u8] {
   "Enter by its {entry} door, ".bytes + move + ", and leave by the {exit} door.".bytes
 }
 
-spec fn tells_how(station: Station, leg: Leg, words: [u8]) -> Bool {
+spec fn gate_warning(station: Station, leg: Leg, wider: Size?) -> [u8] {
+  gate = station.equipment.get(leg.equipment) else return []
+  index = wider else return []
+  widest = station.equipment.get(index) else return []
+  width = widest.width else return []
+  own = if gate.width is some(known) {
+    " It is {known} wide.".bytes
+  } else {
+    " Its width isn't recorded.".bytes
+  }
+
+  own + " Gate {widest.tag}, which is {width} wide, can't be used.".bytes
+}
+
+spec fn tells_how(station: Station, leg: Leg, step_free: Bool, words: [u8]) -> Bool {
   opaque
   piece = station.equipment.get(leg.equipment) else return false
   match piece.kind {
     :elevator => words.ends_with(ride(station, leg))
     :stairs | :escalator | :ramp => words.ends_with(climb(station, leg) + ['.'])
+    :gate if step_free => any wider: Size? {
+      banks.is_wider_gate(station, leg, wider)
+        and words.ends_with("Pass through it.".bytes + gate_warning(station, leg, wider))
+    }
     :gate | :passage => true
   }
 }
 
-spec fn tells_leg(station: Station, column: Size, leg: Leg, step: [u8]) -> Bool {
+spec fn tells_leg(station: Station, column: Size, leg: Leg, step_free: Bool, step: [u8]) -> Bool {
   opaque
   piece = station.equipment.get(leg.equipment) else return false
   step.starts_with(
     heading(station, leg.entry.area, column, leg.entry.at.column)
       + "{piece.kind.name} {piece.tag}. ".bytes
-  ) and tells_how(station, leg, step)
+  ) and tells_how(station, leg, step_free, step)
 }
 
 // Where the passenger is standing after `count` legs.
@@ -69,22 +88,31 @@ spec fn column_after(route: Route, from: Place, count: Size) -> Size {
 }
 
 // `from` and `to` are in the areas where the route starts and ends.
-pub fn describe(station: Station, route: Route, from: Place, to: Place) -> Text {
+pub fn describe(station: Station, route: Route, from: Place, to: Place, step_free: Bool) -> Text {
   proved require every leg in route.legs { search.is_leg(station, leg) }
 
   var text = ""
-  for index, step in list_steps(station, route, from, to) { text.add("{index + 1}. {step}\n") }
+  for index, step in list_steps(station, route, from, to, step_free) {
+    text.add("{index + 1}. {step}\n")
+  }
+
   text
 }
 
-fn list_steps(station: Station, route: Route, from: Place, to: Place) -> List<Text> {
+fn list_steps(
+  station: Station,
+  route: Route,
+  from: Place,
+  to: Place,
+  step_free: Bool,
+) -> List<Text> {
   proved require every leg in route.legs { search.is_leg(station, leg) }
 
   // Each leg has a step, with the heading from where the last one let the passenger off, the
-  // equipment, up or down, and the doors. The last step heads for the goal.
+  // equipment, up or down, the doors and any warning. The last step heads for the goal.
   claim result.size == route.legs.size + 2
   claim every index, leg in route.legs {
-    tells_leg(station, column_after(route, from, index), leg, result[index + 1])
+    tells_leg(station, column_after(route, from, index), leg, step_free, result[index + 1])
   }
 
   claim result[result.size - 1]
@@ -96,7 +124,7 @@ fn list_steps(station: Station, route: Route, from: Place, to: Place) -> List<Te
   for at, leg in route.legs {
     invariant steps.size == at + 1 and column == column_after(route, from, at)
 
-    steps.push(describe_leg(station, column, leg))
+    steps.push(describe_leg(station, column, leg, step_free))
     column = leg.exit.at.column
   }
 
@@ -104,12 +132,12 @@ fn list_steps(station: Station, route: Route, from: Place, to: Place) -> List<Te
   steps
 }
 
-fn describe_leg(station: Station, column: Size, leg: Leg) -> Text {
+fn describe_leg(station: Station, column: Size, leg: Leg, step_free: Bool) -> Text {
   proved require search.is_leg(station, leg)
-  claim tells_leg(station, column, leg, result)
+  claim tells_leg(station, column, leg, step_free, result)
 
   walk = walk_to(station, leg.entry.area, column, leg.entry.at.column)
-  "{walk} {station.equipment[leg.equipment].name()}. {how_to_use(station, leg)}"
+  "{walk} {station.equipment[leg.equipment].name()}. {how_to_use(station, leg, step_free)}"
 }
 
 fn walk_to(station: Station, area: Size, from_column: Size, to_column: Size) -> Text {
@@ -119,15 +147,16 @@ fn walk_to(station: Station, area: Size, from_column: Size, to_column: Size) -> 
   "Go {heading} to"
 }
 
-fn how_to_use(station: Station, leg: Leg) -> Text {
+fn how_to_use(station: Station, leg: Leg, step_free: Bool) -> Text {
   proved require search.is_leg(station, leg)
-  claim tells_how(station, leg, result)
+  claim tells_how(station, leg, step_free, result)
 
   match station.equipment[leg.equipment].kind {
     :elevator => how_to_ride(station, leg)
     :ramp => "Follow it {change_of_floor(station, leg)}."
     :escalator => "Ride it {change_of_floor(station, leg)}."
     :stairs => "Take them {change_of_floor(station, leg)}."
+    :gate if step_free => "Pass through it.{warn_of_wider_gate(station, leg)}"
     :gate => "Pass through it."
     :passage => "Follow it to its other end, in {station.sketch_of(leg.exit.area).name}."
   }
@@ -145,6 +174,20 @@ fn how_to_ride(station: Station, leg: Leg) -> Text {
 
   exit = if leg.exit.door == side { "same" } else { "opposite" }
   "Enter by its {entry} door, {ride}, and leave by the {exit} door."
+}
+
+// A step-free route has the widest gate that can be used, so any that's wider can't be.
+fn warn_of_wider_gate(station: Station, leg: Leg) -> Text {
+  proved require search.is_leg(station, leg)
+
+  widest = station.equipment[banks.wider_gate(station, leg) else return ""]
+  width = widest.width else panic("a gate is only wider if it has a width")
+  own = match station.equipment[leg.equipment].width {
+    some(known) => "It is {known} wide."
+    none => "Its width isn't recorded."
+  }
+
+  " {own} Gate {widest.tag}, which is {width} wide, can't be used."
 }
 
 fn change_of_floor(station: Station, leg: Leg) -> Text {

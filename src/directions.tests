@@ -8,7 +8,7 @@ fn steps(drawing: Str) -> List<Text> {
   to = station.find_place("b") else panic("b is drawn")
   route = shortest_route(station, station.equipment.map(_ => true), [from.area], [to.area])
     else panic("there's a route")
-  describe(station, route, from, to).lines().map(line => "{line}")
+  describe(station, route, from, to, step_free: false).lines().map(line => "{line}")
 }
 
 test "a walk within one area" {

@@ -45,7 +45,8 @@ pub fn route_report(station: Station, conditions: Conditions, from: End, to: End
     return Report { text: "{heading}There is no route.\n{explanation}\n", has_access: false }
   }
 
-  steps = directions.describe(station, route, from.place_in(route.start), to.place_in(route.end()))
+  (start, end) = (from.place_in(route.start), to.place_in(route.end()))
+  steps = directions.describe(station, route, start, end, conditions.needs.step_free)
   vital = journeys.vital_elevators(station, conditions, journey, route)
   var text = "{heading}{steps}\nThis journey {describe_risk(station, vital)}.\n"
   for leg in journeys.stranding_legs(station, conditions, journey, route, vital) {

@@ -55,4 +55,5 @@ awk 'BEGIN {
 }' > gates
 "$PROGRAM" route gates --from East --to West --step-free --closed B1G20 > out
 expect_count 499 'G20. Pass through it.'
-expect_count 1 'gate B1G19. Pass through it.'
+expect_count 1 'gate B1G19. Pass through it. It is 69cm wide. Gate B1G20, which is 70cm wide,'
+expect_count 1 "can't be used"
