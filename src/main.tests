@@ -1057,6 +1057,69 @@ test "they're told of the leftmost of the widest gates, and not of an equal one"
   })
 }
 
+const hillside = """
+  station Hillside
+  entrance Top Road
+  platform Platform 1
+
+  sketch Main hall
+  sides west east
+  Street : (Top Road)=====
+         :             \\R1
+  Hall   :            ====[G1 G2]=====
+         :                         \\R2
+  Tracks :                        =====(Platform 1)
+
+  slope R1 1:4
+  width G1 55cm
+  width G2 90cm
+
+  """
+
+test "a step-free passenger is told each ramp's slope, and may take a steep one" with scenarios {
+  expected = """
+    Hillside: from Top Road to Platform 1
+    Needs: step-free
+    Closed: nothing
+
+    1. Start at Top Road (Street).
+    2. Go east to ramp R1. Follow it down to Hall. Its slope is 1:4.
+    3. Go east to gate G2. Pass through it.
+    4. Go east to ramp R2. Follow it down to Tracks. Its slope isn't recorded.
+    5. Go east to Platform 1.
+
+    This journey doesn't depend on any one elevator.
+
+    """
+  with_tool(() => {
+    write_file("hillside", hillside)
+    expect run_command("route hillside --from 'Top Road' --to 'Platform 1' --step-free")
+      == CommandResult { stdout: expected }
+  })
+}
+
+test "without --step-free, a step gives no slope and no width" with scenarios {
+  expected = """
+    Hillside: from Top Road to Platform 1
+    Needs: none given
+    Closed: gate G2
+
+    1. Start at Top Road (Street).
+    2. Go east to ramp R1. Follow it down to Hall.
+    3. Go east to gate G1. Pass through it.
+    4. Go east to ramp R2. Follow it down to Tracks.
+    5. Go east to Platform 1.
+
+    This journey doesn't depend on any one elevator.
+
+    """
+  with_tool(() => {
+    write_file("hillside", hillside)
+    expect run_command("route hillside --from 'Top Road' --to 'Platform 1' --closed G2")
+      == CommandResult { stdout: expected }
+  })
+}
+
 // Generated stations, from the command line to what's printed
 
 data Pick { floor: Floor, slot: u8 }
