@@ -2,7 +2,7 @@
 import ./as_drawn
 import ./banks
 import ./search { Leg, Route }
-import ./station { Place, Sketch, Station, Stop }
+import ./station { Equipment, Place, Sketch, Station, Stop }
 
 spec fn sketch_at(station: Station, area: Size) -> Sketch? {
   station.sketches.get((try station.areas.get(area)).sketch)
@@ -45,6 +45,11 @@ spec fn ride(station: Station, leg: Leg) -> [u8] {
   "Enter by its {entry} door, ".bytes + move + ", and leave by the {exit} door.".bytes
 }
 
+spec fn slope_warning(ramp: Equipment) -> [u8] {
+  slope = ramp.slope else return ". Its slope isn't recorded."
+  ". Its slope is 1:{slope.run}."
+}
+
 spec fn gate_warning(station: Station, leg: Leg, wider: Size?) -> [u8] {
   gate = station.equipment.get(leg.equipment) else return []
   index = wider else return []
@@ -64,6 +69,7 @@ spec fn tells_how(station: Station, leg: Leg, step_free: Bool, words: [u8]) -> B
   piece = station.equipment.get(leg.equipment) else return false
   match piece.kind {
     :elevator => words.ends_with(ride(station, leg))
+    :ramp if step_free => words.ends_with(climb(station, leg) + slope_warning(piece))
     :stairs | :escalator | :ramp => words.ends_with(climb(station, leg) + ['.'])
     :gate if step_free => any wider: Size? {
       banks.is_wider_gate(station, leg, wider)

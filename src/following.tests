@@ -57,6 +57,10 @@ fn words_for(model: Model, piece: Piece, move: Move) -> Text {
       exit = if move.to.slot == move.from.slot { "same" } else { "opposite" }
       "Enter by its {entry}{model.sketch_of(move.from)} door, {ride}, and leave by the {exit} door."
     }
+    :ramp if model.is_step_free => {
+      slope = piece.state.slope.map(run => "is 1:{run}") else "isn't recorded"
+      "Follow it {climb}. Its slope {slope}."
+    }
     :ramp => "Follow it {climb}."
     :escalator => "Ride it {climb}."
     :stairs => "Take them {climb}."

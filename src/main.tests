@@ -2,7 +2,9 @@
 import server/scenarios { CommandResult, run_command, start_command, write_file }
 import ./answers { Model }
 import ./following
-import ./generated { Arrow, Fixture, Fixtures, Floor, Landing, Measurement, Shape, Spot, State }
+import ./generated {
+  Arrow, Fixture, Fixtures, Flight, Floor, Landing, Measurement, Shape, Spot, State, Tip,
+}
 import ./moves { Passenger }
 import ./timetables { Length, Lines, Tick, Timetable }
 
@@ -1414,6 +1416,29 @@ test "a passenger is warned of just the elevators that would strand them" (
     for spot in generated.all_spots(fixtures) {
       check_route(model, entrances, [spot], "--to {spot.name()}")
       check_route(model, [spot], entrances, "--from {spot.name()}")
+    }
+  })
+}
+
+// Nor does it often have a ramp on a step-free route. Here, each floor has one to the next.
+test "a passenger is told the slopes that the model gives" (
+  states: [State; 2],
+  steepest: Measurement?,
+  step_free: Bool,
+) with scenarios {
+  tip = Tip { lean: :straight, floor_at: :straight }
+  upper = Flight { run: :ramp, span: :upper, top: tip, bottom: tip, has_gap: false }
+  fixtures: List<Fixture> = [
+    Fixture { shape: :flight(upper), states: [states[0]; 2] },
+    Fixture { shape: :flight(Flight { ..upper, span: :lower }), states: [states[1]; 2] },
+  ]
+  passenger = Passenger { step_free, avoids: none, width: none, steepest }
+  with_tool(() => {
+    write_station(fixtures, [], [])
+    (model, options) = (Model(fixtures, passenger), write_situation(fixtures, passenger))
+    for (start, goal) in [(0, 1), (1, 0), (0, 2), (2, 0)] {
+      (from, to) = (Spot { floor: start, slot: 0 }, Spot { floor: goal, slot: 0 })
+      check_route(model, [from], [to], "--from {from.name()} --to {to.name()} {options}")
     }
   })
 }
