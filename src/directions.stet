@@ -159,6 +159,7 @@ fn how_to_use(station: Station, leg: Leg, step_free: Bool) -> Text {
 
   match station.equipment[leg.equipment].kind {
     :elevator => how_to_ride(station, leg)
+    :ramp if step_free => "Follow it {change_of_floor(station, leg)}. {describe_slope(station.equipment[leg.equipment])}"
     :ramp => "Follow it {change_of_floor(station, leg)}."
     :escalator => "Ride it {change_of_floor(station, leg)}."
     :stairs => "Take them {change_of_floor(station, leg)}."
@@ -180,6 +181,11 @@ fn how_to_ride(station: Station, leg: Leg) -> Text {
 
   exit = if leg.exit.door == side { "same" } else { "opposite" }
   "Enter by its {entry} door, {ride}, and leave by the {exit} door."
+}
+
+fn describe_slope(ramp: Equipment) -> Text {
+  slope = ramp.slope else return "Its slope isn't recorded."
+  "Its slope is {slope}."
 }
 
 // A step-free route has the widest gate that can be used, so any that's wider can't be.

@@ -482,7 +482,7 @@ test "a route goes around what's closed during the visit" with scenarios {
     Closed: elevator A (locked at night), escalator E1 (step chain, engineer due at 14:00), elevator B (rope change), escalator E3 (rope change)
 
     1. Start at Dock Lane (Quay).
-    2. Go south to ramp R1. Follow it down to Concourse.
+    2. Go south to ramp R1. Follow it down to Concourse. Its slope is 1:10.
     3. Go south to gate G3. Pass through it.
     4. Go south to elevator C. Enter by its south door, ride down to Tracks, and leave by the opposite door.
     5. Go south to Platform 2.
