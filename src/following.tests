@@ -1,6 +1,6 @@
 // A passenger who has only the printed directions, and follows them through the plain model.
 import ./answers { Model }
-import ./generated { Piece, Spot }
+import ./generated { Landing, Piece, Spot }
 import ./moves { Move }
 
 // `place` orders things from left to right: a spot's is twice its slot, and a fixture's one more.
@@ -22,7 +22,25 @@ pub fn follow(model: Model, steps: [Str]) -> Trip {
   end = model.area_of(walker.spot).first_where(
     spot => last == "{steps.size}. {walker.go_to(model, 2 * spot.slot)} {spot.name()}."
   ) else panic("the passenger is lost near {walker.spot.name()}: {last}")
-  Trip { start, moves, end }
+  trip = Trip { start, moves, end }
+  trip.check_doors(model)
+  trip
+}
+
+// Nobody walks around a shaft, to or from one door, when there's another on their own side.
+fn Trip.check_doors(self, model: Model) {
+  var places: List<Int> = [2 * @start.slot]
+  places.append(@moves.filter_map(move => move.piece.map(piece => 2 * piece.slot + 1)))
+  places.push(2 * @end.slot)
+  for at, move in @moves {
+    slot = move.piece?.slot else continue
+    :elevator(landings) = model.fixtures[slot].shape else continue
+    for (door, beyond) in [(move.from, places[at]), (move.to, places[at + 2])] {
+      if landings[door.floor] == Landing { left: true, right: true, goes_around: true } {
+        expect (door.slot > slot) == (beyond > places[at + 1])
+      }
+    }
+  }
 }
 
 // A step has to describe a move that the passenger can walk to, and can make, by the right gate.
