@@ -28,6 +28,7 @@ None.
 15. I'm warned of an elevator on my route exactly when its failure would leave me no route from where
     I board it. That's either in the risk line, or in a "But if" line after it.
 16. With `--step-free`, I'm never sent through a gate without being told of a wider one in its bank.
+17. Warnings and the choice of doors never change my route's start, its end or its equipment.
 
 ## Other rules
 - A shaft divides a floor, unless the floor is drawn going around it.
@@ -43,6 +44,8 @@ None.
 - Closing equipment closes all of it. A closed escalator can't be walked on.
 - Among routes of the same length, the choice is always the same, and follows the order of the file.
   With `--step-free`, widths then choose the gate within each bank, and nothing else.
+- In choosing between an elevator's doors, slanted stairs, escalators and ramps are on the side
+  where they meet that floor, wherever their other end is.
 - The widest gate is named even if it closes soon after the visit and a narrower one stays open. The
   directions then hold until it closes.
 - Stairs, escalators and ramps that go through a gap in a floor need a space on both sides, and on

@@ -2,6 +2,7 @@
 import ./closings
 import ./conditions { Conditions, Needs }
 import ./directions
+import ./doors
 import ./explanations
 import ./forecasts { Forecast }
 import ./journeys { Journey }
@@ -39,13 +40,14 @@ pub fn route_report(station: Station, conditions: Conditions, from: End, to: End
   heading =
     "{station.name}: from {from.name} to {to.name}\n{describe_conditions(station, conditions)}\n"
   journey = journey_between(from, to)
-  route = journeys.find_route(station, conditions, journey) else {
+  found = journeys.find_route(station, conditions, journey) else {
     forecast = forecast_for(station, conditions)
     explanation = explain_no_route(station, conditions, forecast, journey).join("\n")
     return Report { text: "{heading}There is no route.\n{explanation}\n", has_access: false }
   }
 
-  (start, end) = (from.place_in(route.start), to.place_in(route.end()))
+  (start, end) = (from.place_in(found.start), to.place_in(found.end()))
+  route = doors.by_nearest_doors(station, found, start, end)
   steps = directions.describe(station, route, start, end, conditions.needs.step_free)
   vital = journeys.vital_elevators(station, conditions, journey, route)
   var text = "{heading}{steps}\nThis journey {describe_risk(station, vital)}.\n"
