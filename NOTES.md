@@ -14,7 +14,8 @@ None.
 5. I'm only told that there's no route when there is none, and then I'm told where access ends and
    what blocks it.
 6. An elevator is named in a risk line exactly when its failure would leave no route.
-7. A sketch or an outage that can't be understood is refused, and never guessed at.
+7. A sketch or an outage that can't be understood is refused, and never guessed at. A slip that
+   reads as a floor or as a reason is taken as one, as README.md warns.
 8. No line of my station file is ever taken for a floor unless something is drawn on it.
 9. Nothing on a route is closed during the visit, or while I'm told that its directions hold.
 10. The next time that I'm given has a route, and no minute between `--at` and it has one. I'm only
@@ -59,9 +60,9 @@ None.
   floor, before the places, equipment and measurements are checked against each other.
 - `platforms` exits with 1 if a way in or out has no route for the visit, and not for a risk.
 - An outage's reason may mention other equipment, since notices often name an alternative, and it
-  closes nothing. The line is refused if that name stands alone or comes before a colon, as in
-  `A: flooded, S1` or `A: flooded (S1: wet)`. So is a name that stands alone with a period, as in
-  `A: flooded, S1 [until 2027-03-06 14:00]`.
+  closes nothing. The line is refused if that name comes before a colon, as in
+  `A: flooded (S1: wet)`. So it is if the name stands alone, with a well-formed period or none, as
+  in `A: flooded, S1`. Only commas and semicolons set a name apart, and a full stop doesn't.
 - Spaces may go around a period's brackets, or be left out. Inside them, the words are in lower case
   with one space between each two.
 - A repeated `--at` or `--allow` has to be well formed each time, though only the last counts.

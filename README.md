@@ -73,9 +73,17 @@ change a drawing.
 | `--outages FILE` | the equipment in the file, whose lines look like `A, E1: flooded`. The reason is optional |
 
 In an outage file, only the names before the colon are closed. A reason may mention other equipment,
-such as an alternative, so `A: flooded, and so is S1` leaves S1 open. But what looks like two
-outages run together is refused, with `--at` or without, as `A: flooded, S1` and
-`A: flooded, S1 [until 2027-03-06 14:00]` are.
+such as an alternative, so `A: flooded, and so is S1` leaves S1 open.
+
+**Give each outage, and each period, a line of its own.** Only some lines that run two together are
+refused, with `--at` or without. `A: flooded, S1`, `A: flooded, S1 [until 2027-03-06 14:00]` and
+`A: flooded. S1: wet` are. Others are accepted with no warning, and the second outage is lost:
+
+- `E1: flooded. B [until 2027-03-06 14:00]` leaves B open.
+- `B [until 2027-03-06 09:00]: door fault, [from 2027-03-06 09:30]: rope change` leaves B open from
+  09:00 on, since a period in a reason closes nothing.
+
+The `Closed:` line of an answer shows what was taken as closed.
 
 These options can be repeated, and each is heeded, so the widest width and the gentlest slope count.
 The exit code is 0 if there's access, 1 if a route doesn't exist, 2 if the input is refused, and 3
@@ -202,10 +210,21 @@ floor. Each piece of equipment has a *tag* of capital letters and digits. On a l
 floors, write the tag right after one of its marks.
 
 A floor needs at least one mark, even if it's just a shaft that passes. So `Roof :` is refused, and
-so is a slip such as `Annex:` for `sketch Annex`. A row with no name and nothing drawn is a gap. But
-a heading with a remark, such as `Annex: (north wing)`, can't be told from a floor with one place on
-it. It's read as one, and the rows below it stay in the sketch above, with that sketch's sides.
-`areas` shows how it was read.
+so is a slip such as `Annex:` for `sketch Annex`. A row with no name and nothing drawn is a gap.
+
+**A statement can't have a colon and a space in it,** since any such line is taken for a row. So
+`platform Platform 1: northbound` is refused, and a place with such a name can't be made a platform
+or an entrance. Put remarks on lines of their own, after `//`.
+
+**A heading or a statement with a colon and a remark in brackets can be lost with no warning,**
+above all if it's mistyped. It's read as a floor with a place on it:
+
+- After `Annex: (north wing)`, the rows stay in the sketch above, with that sketch's sides.
+- After `widht SUBWAY 60cm: (measured in May)`, the passage has no width, so `--width 75cm` goes
+  through it.
+- After `platfrom Platform 2: (northbound)`, `platforms` leaves that platform out.
+
+`areas` shows how the file was read.
 
 | Mark | Means |
 |-|-|

@@ -1193,6 +1193,42 @@ test "the left door is used for what's exactly in line with the shaft" with scen
   })
 }
 
+// The limits that README.md gives
+
+test "a second outage or period in a reason is sometimes refused, and otherwise lost"
+    with scenarios {
+  journey = "route harbour --to 'Platform 1' --step-free --outages today --at '2027-03-06 10:00'"
+  line = each(
+    "E1: flooded. B [until 2027-03-06 14:00]",
+    "B [until 2027-03-06 09:00]: door fault, [from 2027-03-06 09:30]: rope change",
+  )
+  with_tool(() => {
+    write_file("today", line)
+    expect equipment_used(journey) == "elevator A, gate G2, elevator B"
+    write_file("today", "A: flooded. S1: wet")
+    expect run_command(journey).stderr.contains("stairs S1 is in this line's reason")
+  })
+}
+
+test "a statement with a colon and a space is read as a row" with scenarios {
+  with_tool(() => {
+    write_file("slip", "{underpass}\nplatform Platform 1: northbound\n")
+    expect run_command("areas slip")
+      == refused("slip: line 11, column 22: \"n\" isn't a mark of a sketch")
+
+    write_file("slip", "{underpass}\nwidht SUBWAY 60cm: (measured in May)\n")
+    expect equipment_used("route slip --to 'Platform 1' --width 75cm") == "passage SUBWAY"
+    expect run_command("areas slip").stdout.contains("- measured in May (widht SUBWAY 60cm)\n")
+
+    write_file(
+      "slip",
+      harbour.replace("platform Platform 2\n", "") + "platfrom Platform 2: (north)",
+    )
+    answer = run_command("platforms slip")
+    expect answer.exit_code == 0 and not answer.stdout.contains("Platform 2")
+  })
+}
+
 // Generated stations, from the command line to what's printed
 
 data Pick { floor: Floor, slot: u8 }
