@@ -96,8 +96,8 @@ the directions name the widest gate of each bank on the route, even if `--width`
 narrower one would do. So at Harbour Road they name G2, which is 90cm wide, and not the 55cm G1.
 
 - Only gates that the passenger can use count. One that's closed during the visit, or that only goes
-  the other way, is passed over for the next widest, which may be much narrower. Only `--width` sets
-  a minimum.
+  the other way, is passed over for the next widest, which may be much narrower. The step then warns
+  of it, as below. Only `--width` sets a minimum.
 - A gate with no recorded width counts as narrower than any that has one.
 - If several are equally wide, or none has a recorded width, the one that's drawn furthest left is
   named, whichever way the passenger is going.
@@ -105,6 +105,43 @@ narrower one would do. So at Harbour Road they name G2, which is 90cm wide, and 
   if another route has a wider gate.
 
 Without `--step-free`, the directions name the leftmost gate that the passenger can use.
+
+## Warnings and doors
+
+These are part of `route`'s directions. They never change a route's start, its end or its equipment.
+
+**An elevator that could strand the passenger.** The risk line judges the journey before it starts.
+Someone who has followed the directions may since have passed a one-way gate, or be at the wrong
+entrance. So each other elevator on the route gets a line, in the route's order, if its failure
+would leave no route from the area where it's boarded. That's judged with the same needs, closures,
+visit and goal, and going back counts as a route.
+
+```console
+$ stepfree route examples/harbour-road.station --to "Platform 1" --step-free --closed G2
+Harbour Road: from any entrance to Platform 1
+Needs: step-free
+Closed: gate G2
+
+1. Start at High Street (Street).
+2. Go east to elevator A. Enter by its west door, ride down to Concourse, and leave by the opposite door.
+3. Go east to gate G1. Pass through it. It is 55cm wide. Gate G2, which is 90cm wide, can't be used.
+4. Go east to elevator B. Enter by its west door, ride down to Tracks, and leave by the same door.
+5. Go west to Platform 1.
+
+This journey is cut off if elevator B fails.
+But if elevator A has failed when you reach it, there is no route from High Street (Street).
+```
+
+**A wider gate that can't be used.** With `--step-free`, if a bank has a wider gate than the one on
+the route, the step names its widest, as step 3 does. In a tie, that's the one drawn furthest left.
+If the gate on the route hasn't been measured, the step says `Its width isn't recorded.`
+
+**A ramp's slope.** With `--step-free`, a ramp's step ends with `Its slope is 1:4.` or `Its slope
+isn't recorded.` Only `--steepest` rules out a ramp for its slope.
+
+**Two doors on one area,** as at `<+>`. Whatever their needs, the passenger enters by the door on the
+side that they come from, and leaves by the one on the side that they go to next. For something
+that's exactly in line with the shaft, they use the left door.
 
 ## Planning a visit
 
@@ -261,8 +298,9 @@ it works out, from the input as it was read. The jobs before and after that are 
   slopes, places, sides, options, periods, dates and reasons. It includes deciding which files are
   refused, and where a journey starts and ends. So the rules on widths, for example, go by the widths
   that `areas` shows.
-- **Printing the answer.** That's printing the route, the gates, the risks, the blocks and the times
-  that were found, and giving the exit code. Of the wording, only the steps are proved, as below.
+- **Printing the answer.** That's printing the route, the gates, the doors, the risks, the "But if"
+  lines, the blocks and the times that were found, and giving the exit code. Of the wording, only
+  the steps are proved, as below.
 
 **The equipment is as it's drawn.** [as_drawn.stet](src/as_drawn.stet) has the exact terms.
 
@@ -311,6 +349,22 @@ Which reason is shown for a closure is only tested.
 That a tie goes to the gate drawn furthest left is only tested, and so is the choice of gate without
 `--step-free`.
 
+**The passenger is warned, and isn't sent around a shaft.**
+
+- An elevator on the route that isn't found to be a risk is found to need a "But if" line exactly
+  when its failure would leave no route from the area where it's boarded. So none that would strand
+  the passenger is missed.
+- With `--step-free`, a gate's step has a warning if its bank has a wider gate. Any warning gives the
+  widths of the route's gate and of a wider one between the same two spots, and no gate in the bank
+  is wider than that.
+- With `--step-free`, a ramp's step ends with its slope, or says that none is recorded.
+- Where an elevator has both doors on one area, the route uses the one on the side that it comes
+  from or goes to next, and the left one if that's in line with the shaft. Only the doors change.
+
+It's only tested that the "But if" lines are in the route's order, that an elevator in the risk line
+would also strand someone who has come to board it, that a warning names the leftmost of equally
+wide gates, and that steps have no widths or slopes without `--step-free`.
+
 **When there's no route, the explanation is true.**
 
 - Access ends in areas that the passenger can reach. Each block joins such an area to others that
@@ -332,7 +386,8 @@ floor.
 **The tests** include generated stations of three floors, with several sketches, slanted lines,
 banks of gates, entrances and platforms. They're drawn, given to `route` and `platforms`, and the
 answers are compared with a plain model that never sees the drawing. A simulated passenger follows
-the printed directions through that model, and has to arrive by the gates that the model chooses.
+the printed directions through that model, and has to arrive by the gates and doors that the model
+chooses, with just the warnings that it calls for.
 Generated timed outages are compared with a model that tries every minute. Scripts run a station of
-500 sketches, one of 500 banks of 20 gates, and a year's plan of 2,000 lines for 20 platforms and
-100 pieces of equipment.
+500 sketches, one of 500 banks of 20 gates, a route through 500 elevators, and a year's plan of
+2,000 lines for 20 platforms and 100 pieces of equipment.

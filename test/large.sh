@@ -57,3 +57,20 @@ awk 'BEGIN {
 expect_count 499 'G20. Pass through it.'
 expect_count 1 'gate B1G19. Pass through it. It is 69cm wide. Gate B1G20, which is 70cm wide,'
 expect_count 1 "can't be used"
+
+# A row of 500 sketches. Each has two elevators, which are both behind one-way gates.
+awk 'BEGIN {
+  print "station Traps"
+  for (n = 1; n <= 500; n++) {
+    print "sketch Part " n
+    printf "%3d : <+>[<W%03d]{P%03d}(Hall %03d)[E%03d>]<+>\n", n, n, n, n, n
+    printf "    :  |A%03d                            |B%03d\n", n, n
+    printf "%3d : <+>=========={P%03d}==============<+>\n", n + 1, n + 1
+  }
+  print "sketch Ends\n1 : (Start){P001}\n501 : {P501}(End)"
+}' > traps
+"$PROGRAM" route traps --from Start --to End --step-free > out
+expect_count 500 'Enter by its right door, ride down'
+expect_count 500 'leave by the same door'
+expect_count 1 "doesn't depend on any one elevator"
+expect_count 500 'has failed when you reach it, there is no route from the area on'
