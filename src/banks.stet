@@ -152,7 +152,10 @@ spec fn is_as_wide(gate: Equipment, rival: Equipment) -> Bool {
 pub spec fn is_wider_gate(station: Station, leg: Leg, wider: Size?) -> Bool {
   gate = station.equipment.get(leg.equipment) else return false
   widest = station.equipment.get(wider else leg.equipment) else return false
-  (wider is none or spans(widest, leg) and not is_as_wide(gate, widest))
+  is_beside_it = widest.kind == :gate
+    and as_drawn.stops_at(widest.stops, leg.entry.at.row, leg.entry.at.column)
+    and as_drawn.stops_at(widest.stops, leg.exit.at.row, leg.exit.at.column)
+  (wider is none or is_beside_it and not is_as_wide(gate, widest))
     and every rival in station.equipment {
       if share_a_bank(station.drawing, gate, rival) { is_as_wide(widest, rival) }
     }

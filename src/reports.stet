@@ -36,6 +36,9 @@ fn journey_between(from: End, to: End) -> Journey {
 
 pub fn route_report(station: Station, conditions: Conditions, from: End, to: End) -> Report {
   proved require conditions.follows_plan()
+  claim before directions.describe(_, _, _, _, step_free) {
+    step_free == conditions.needs.step_free
+  }
 
   heading =
     "{station.name}: from {from.name} to {to.name}\n{describe_conditions(station, conditions)}\n"
