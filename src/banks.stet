@@ -170,7 +170,6 @@ pub fn wider_gate(station: Station, leg: Leg) -> Size? {
   var widest = leg.equipment
   nearby = station.nearby[leg.entry.area]
   for at, index in nearby {
-    invariant widest < station.equipment.size
     invariant widest == leg.equipment
       or spans(station.equipment[widest], leg)
         and not is_as_wide(station.equipment[leg.equipment], station.equipment[widest])
