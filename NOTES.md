@@ -26,8 +26,8 @@ None.
     open for my visit and go my way.
 13. Choosing the gate never makes my route longer, and never takes it away.
 14. Whether an outage's reason is refused never depends on `--at`.
-15. I'm warned of an elevator on my route exactly when its failure would leave me no route from where
-    I board it. That's either in the risk line, or in a "But if" line after it.
+15. I'm warned of an elevator on my route exactly when its failure would leave me no route from
+    where I board it. That's either in the risk line, or in a "But if" line after it.
 16. With `--step-free`, I'm never sent through a gate without being told of a wider one in its bank.
 17. Warnings and the choice of doors never change my route's start, its end or its equipment.
 

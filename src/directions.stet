@@ -157,9 +157,10 @@ fn how_to_use(station: Station, leg: Leg, step_free: Bool) -> Text {
   proved require search.is_leg(station, leg)
   claim tells_how(station, leg, step_free, result)
 
-  match station.equipment[leg.equipment].kind {
+  piece = station.equipment[leg.equipment]
+  match piece.kind {
     :elevator => how_to_ride(station, leg)
-    :ramp if step_free => "Follow it {change_of_floor(station, leg)}. {describe_slope(station.equipment[leg.equipment])}"
+    :ramp if step_free => "Follow it {change_of_floor(station, leg)}. {describe_slope(piece)}"
     :ramp => "Follow it {change_of_floor(station, leg)}."
     :escalator => "Ride it {change_of_floor(station, leg)}."
     :stairs => "Take them {change_of_floor(station, leg)}."
