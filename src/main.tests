@@ -8,27 +8,20 @@ import ./generated {
 import ./moves { Passenger }
 import ./timetables { Length, Lines, Tick, Timetable }
 
-const harbour: Str = embed "../examples/harbour-road.station"
+pub const harbour: Str = embed "../examples/harbour-road.station"
 
-const halt = """
+pub const halt = """
   station Halt
   sketch Main
   Street : =(Lane)=  =(Yard)=
   """
 
-fn with_tool(scene: fn()) {
+pub fn with_tool(scene: fn()) {
   scenarios.run(main, autostart: false, files: [("halt", halt), ("harbour", harbour)], scene)
 }
 
-fn refused(message: Str) -> CommandResult {
+pub fn refused(message: Str) -> CommandResult {
   CommandResult { exit_code: 2, stderr: "stepfree: {message}\n" }
-}
-
-test "areas lists what's drawn" with scenarios {
-  with_tool(() => {
-    expect run_command("areas halt")
-      == CommandResult { stdout: "Halt\n\nAreas in Main:\n- Lane (Street)\n- Yard (Street)\n" }
-  })
 }
 
 test "a station that can't be read is refused" with scenarios {
@@ -45,42 +38,6 @@ test "a reader that goes away ends the tool with 141" with scenarios {
     process = start_command("areas halt")
     process.close_output()
     expect process.wait_for_exit(1m) == 141
-  })
-}
-
-test "areas lists each elevator's doors, and the floors that it passes" with scenarios {
-  with_tool(() => {
-    write_file(
-      "tower",
-      """
-        station Tower
-        sketch Main
-        Street : (Lane)<|
-        Middle :        |A
-        Tracks :        |>(Platform)
-        """,
-    )
-    expect run_command("areas tower").stdout.ends_with("""
-
-      elevator A:
-      - Lane (Street), left door
-      - Platform (Tracks), right door
-      - no door on Middle
-
-      """)
-  })
-}
-
-test "areas lists the measurements, and which way things run" with scenarios {
-  with_tool(() => {
-    listing = run_command("areas harbour").stdout
-    expect listing.contains("\ngate G1, 55cm wide:\n")
-      and listing.contains("\nramp R1, slope 1:10:\n")
-    expect listing.contains("""
-      escalator E3:
-      - Platform 1 (Tracks), way in only
-      - Paid area (Concourse), way out only
-      """)
   })
 }
 
@@ -115,7 +72,7 @@ test "route exits with 1 if there's no route, and refuses a place that isn't dra
 }
 
 // The equipment in the directions that a command prints.
-fn equipment_used(arguments: Str) -> Text {
+pub fn equipment_used(arguments: Str) -> Text {
   steps = run_command(arguments).stdout.lines().filter(line => line.contains(". Go "))
   steps
     .filter_map(step => {
@@ -263,44 +220,6 @@ test "route names the elevators that the journey depends on" with scenarios {
   })
 }
 
-test "platforms judges the way in and the way out, from all the entrances" with scenarios {
-  expected = """
-    Harbour Road: access to the platforms
-    Needs: no stairs
-    Closed: elevator C
-
-    Platform 1
-      The way in is cut off if elevator B fails.
-      The way out doesn't depend on any one elevator.
-
-    Platform 2
-      The way in has no route.
-        Access ends at Foyer (Concourse):
-        - elevator C to Platform 2 (Tracks): closed
-        - stairs S4 to Platform 2 (Tracks): to be avoided
-        - escalator E4 to Platform 2 (Tracks): only goes the other way
-      The way out doesn't depend on any one elevator.
-
-    """
-  with_tool(() => {
-    expect run_command("platforms harbour --avoid stairs --closed C")
-      == CommandResult { exit_code: 1, stdout: expected }
-
-    step_free = run_command("platforms harbour --step-free")
-    expect step_free.exit_code == 0 and not step_free.stdout.contains("elevator A")
-    expect run_command("platforms harbour --step-free --closed R1").stdout
-      .contains("Platform 2\n  The way in is cut off if elevator A or elevator C fails.\n")
-  })
-}
-
-test "platforms needs to be told the platforms and the entrances" with scenarios {
-  with_tool(() => {
-    expect run_command("platforms halt") == refused("Halt has no platform line in its file")
-    write_file("yard", halt + "\nplatform Yard")
-    expect run_command("platforms yard") == refused("Halt has no entrance line in its file")
-  })
-}
-
 test "a platform isn't left out of the report because its line has a colon" with scenarios {
   line = each("Platform Platform 2:", "platform Platform 2: (northbound)")
   with_tool(() => {
@@ -425,13 +344,6 @@ test "an empty floor is refused, but not a gap or a floor that a shaft passes" w
 
     write_file("slip", tower_under("Roof      :    "))
     expect run_command("areas slip") == refused_as_empty(6, "Roof")
-  })
-}
-
-test "areas refuses needs and outages, since it would ignore them" with scenarios {
-  with_tool(() => {
-    expect run_command("areas harbour --closed A").exit_code == 2
-    expect run_command("areas harbour --step-free").exit_code == 2
   })
 }
 
