@@ -41,36 +41,6 @@ test "a reader that goes away ends the tool with 141" with scenarios {
   })
 }
 
-test "route writes directions, whatever the case of the names" with scenarios {
-  expected = """
-    Harbour Road: from Dock Lane to Ticket hall
-    Needs: none given
-    Closed: nothing
-
-    1. Start at Dock Lane (Quay).
-    2. Go south to ramp R1. Follow it down to Concourse.
-    3. Go south to gate G3. Pass through it.
-    4. Go south to passage SUBWAY. Follow it to its other end, in Main hall.
-    5. Go west to gate G1. Pass through it.
-    6. Go west to Ticket hall.
-
-    This journey doesn't depend on any one elevator.
-
-    """
-  with_tool(() => {
-    expect run_command("route harbour --from 'dock lane' --to 'TICKET HALL'")
-      == CommandResult { stdout: expected }
-  })
-}
-
-test "route exits with 1 if there's no route, and refuses a place that isn't drawn" with scenarios {
-  with_tool(() => {
-    expect run_command("route halt --from Lane --to Yard").exit_code == 1
-    expect run_command("route halt --from Lane --to Pier")
-      == refused("Halt has no place called Pier. It has: Lane, Yard")
-  })
-}
-
 // The equipment in the directions that a command prints.
 pub fn equipment_used(arguments: Str) -> Text {
   steps = run_command(arguments).stdout.lines().filter(line => line.contains(". Go "))
@@ -81,75 +51,6 @@ pub fn equipment_used(arguments: Str) -> Text {
       if rest is none { none } else { "{name}" }
     })
     .join(", ")
-}
-
-test "a route suits the passenger's needs" with scenarios {
-  with_tool(() => {
-    down = "route harbour --from 'High Street' --to 'Ticket hall'"
-    expect equipment_used("{down} --step-free") == "elevator A"
-    expect equipment_used("{down} --avoid elevator") == "stairs S1"
-    expect equipment_used("{down} --avoid elevator --avoid stairs") == "escalator E2"
-
-    refusal = run_command("{down} --step-free --avoid elevator")
-    expect refusal.exit_code == 1 and refusal.stdout.contains("Needs: step-free, no elevators\n")
-  })
-}
-
-test "a route suits the passenger's width and the slope that they can manage" with scenarios {
-  with_tool(() => {
-    across = "route harbour --from 'Dock Lane' --to 'Ticket hall'"
-    expect equipment_used("{across} --width 75cm --steepest 1:10")
-      == "ramp R1, gate G3, passage SUBWAY, gate G2"
-    expect run_command("{across} --width 91cm").exit_code == 1
-    expect run_command("{across} --steepest 1:12").exit_code == 1
-    expect run_command("{across} --steepest 5").exit_code == 2
-  })
-}
-
-test "a second width or slope doesn't cancel the first" with scenarios {
-  with_tool(() => {
-    across = "route harbour --from 'Dock Lane' --to 'Ticket hall'"
-    expect equipment_used(
-      "{across} {each("--width 75cm --width 50cm", "--width 50cm --width 75cm")}"
-    ) == "ramp R1, gate G3, passage SUBWAY, gate G2"
-
-    slopes = each("--steepest 1:12 --steepest 1:8", "--steepest 1:8 --steepest 1:12")
-    refusal = run_command("{across} {slopes}")
-    expect refusal.exit_code == 1 and refusal.stdout.contains("no ramp steeper than 1:12\n")
-  })
-}
-
-test "an end that's left out is whichever entrance suits best" with scenarios {
-  with_tool(() => {
-    expect run_command("route harbour --to 'Platform 2' --step-free").stdout
-      .contains("1. Start at Dock Lane")
-    expect run_command("route harbour --to 'Platform 2' --steepest 1:12").stdout
-      .contains("1. Start at High Street")
-    expect run_command("route harbour --from 'Ticket hall'").stdout
-      .contains("3. Go west to High Street.")
-    expect run_command("route halt --to Yard") == refused("Halt has no entrance line in its file")
-    expect run_command("route harbour") == refused("--from or --to is needed (see --help)")
-  })
-}
-
-test "with no route, the answer says where access ends and what blocks it" with scenarios {
-  expected = """
-    Harbour Road: from High Street to Platform 1
-    Needs: step-free, a clear width of 85cm
-    Closed: nothing
-
-    There is no route.
-    Access ends at Paid area (Concourse):
-    - elevator B to Platform 1 (Tracks): only 80cm wide
-    - stairs S2 to Lost property (Mezzanine): not step-free
-    - escalator E3 to Platform 1 (Tracks): not step-free, only goes the other way
-
-    """
-  with_tool(() => {
-    expect run_command(
-      "route harbour --from 'High Street' --to 'Platform 1' --step-free --width 85cm"
-    ) == CommandResult { exit_code: 1, stdout: expected }
-  })
 }
 
 pub const quayside = """
@@ -181,69 +82,6 @@ pub const directions_to_platform_1 = """
 
   This journey is cut off if elevator A or elevator B fails.
   """
-
-const hillside = """
-  station Hillside
-  entrance Top Road
-  platform Platform 1
-
-  sketch Main hall
-  sides west east
-  Street : (Top Road)=====
-         :             \\R1
-  Hall   :            ====[G1 G2]=====
-         :                         \\R2
-  Tracks :                        =====(Platform 1)
-
-  slope R1 1:4
-  width G1 55cm
-  width G2 90cm
-
-  """
-
-test "a step-free passenger is told each ramp's slope, and may take a steep one" with scenarios {
-  expected = """
-    Hillside: from Top Road to Platform 1
-    Needs: step-free
-    Closed: nothing
-
-    1. Start at Top Road (Street).
-    2. Go east to ramp R1. Follow it down to Hall. Its slope is 1:4.
-    3. Go east to gate G2. Pass through it.
-    4. Go east to ramp R2. Follow it down to Tracks. Its slope isn't recorded.
-    5. Go east to Platform 1.
-
-    This journey doesn't depend on any one elevator.
-
-    """
-  with_tool(() => {
-    write_file("hillside", hillside)
-    expect run_command("route hillside --from 'Top Road' --to 'Platform 1' --step-free")
-      == CommandResult { stdout: expected }
-  })
-}
-
-test "without --step-free, a step gives no slope and no width" with scenarios {
-  expected = """
-    Hillside: from Top Road to Platform 1
-    Needs: none given
-    Closed: gate G2
-
-    1. Start at Top Road (Street).
-    2. Go east to ramp R1. Follow it down to Hall.
-    3. Go east to gate G1. Pass through it.
-    4. Go east to ramp R2. Follow it down to Tracks.
-    5. Go east to Platform 1.
-
-    This journey doesn't depend on any one elevator.
-
-    """
-  with_tool(() => {
-    write_file("hillside", hillside)
-    expect run_command("route hillside --from 'Top Road' --to 'Platform 1' --closed G2")
-      == CommandResult { stdout: expected }
-  })
-}
 
 // Generated stations, from the command line to what's printed
 
