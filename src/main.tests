@@ -6,7 +6,7 @@ import ./generated {
   Arrow, Fixture, Fixtures, Flight, Floor, Landing, Measurement, Shape, Spot, State, Tip,
 }
 import ./moves { Passenger }
-import ./timetables { Length, Lines, Tick, Timetable }
+import ./timetables { Booking, Length, Lines, Tick, Timetable }
 
 pub const harbour: Str = embed "../examples/harbour-road.station"
 
@@ -213,56 +213,13 @@ test "platforms judges each way in and out as the model does" (
   })
 }
 
-data Booking { timetable: Timetable, passenger: Passenger, from: Int, length: Int }
-
-fn Booking.options(self) -> Text {
-  "--outages plan --at '{timetables.written(@from)}' --allow {@length}min{options_for(@passenger)}"
-}
-
-// The lines of the timetable that touch the visit, if it's moved to `start`.
-fn Booking.touching(self, start: Int) -> List<Size> { @timetable.touching(start, start + @length) }
-
-fn Booking.model(self, start: Int) -> Model {
-  Model(@timetable.closing(@touching(start)), @passenger)
-}
-
-fn Booking.closed(self) -> Text {
-  lines = @touching(@from)
-  pieces = generated.all_pieces(@timetable.closing(lines)).filter(piece => piece.state.is_closed)
-  names = pieces.map(
-    piece => piece.name()
-      + (@timetable.reason(lines, piece.tag).map(reason => " ({reason})") else "")
-  )
-  if names.is_empty() { "nothing" } else { names.sorted().join(", ") }
-}
-
-fn Booking.next_time(self, starts: [Spot], goals: [Spot]) -> Text {
-  var tried = Set<List<Size>>()
-  for start in @from + 1..=3 * 1440 {
-    if tried.has(@touching(start)) { continue }
-
-    tried.add(@touching(start))
-    if @model(start).shortest(starts, goals) is not none {
-      return "The next time with a route is {timetables.written(start)}."
-    }
-  }
-
-  "As the outages stand, there is no route in the next 365 days."
-}
-
-fn Booking.closing(self, names: [Text]) -> Text? {
-  for minute in @from + @length..=@from + @length + 1440 {
-    lines = @timetable.touching(minute, minute + 1)
-    name =
-      names.first_where(each => @timetable.closes(lines, each.cut(' ').1 else "")) else continue
-    return "These directions hold until {timetables.written(minute)}, when {name} closes."
-  }
-
-  none
+fn options_for_booking(booking: Booking) -> Text {
+  visit = "--at '{timetables.written(booking.from)}' --allow {booking.length}min"
+  "--outages plan {visit}{options_for(booking.passenger)}"
 }
 
 fn check_booking(booking: Booking, from: Spot, to: Spot) {
-  arguments = "route model --from {from.name()} --to {to.name()} {booking.options()}"
+  arguments = "route model --from {from.name()} --to {to.name()} {options_for_booking(booking)}"
   answer = run_command(arguments)
   lines = answer.stdout.lines()
   expect lines[3].trim_prefix("Closed: ").split_text(", ").list().sorted().join(", ")
@@ -278,7 +235,7 @@ fn check_booking(booking: Booking, from: Spot, to: Spot) {
   expect answer.exit_code == 0 and (trip.start, trip.end) == (from, to)
   var ending = model.warnings([from], [to], trip.moves)
   names = equipment_used(arguments).split_text(", ").map(name => "{name}")
-  if booking.closing(names) is some(line) { ending.push(line) }
+  if booking.holds_until(names) is some(line) { ending.push(line) }
   expect lines[shortest + 8..].join("\n") == ending.join("\n")
 }
 

@@ -3,7 +3,9 @@
 //
 // Minutes are counted from the start of 28 February 2028. Every dated period lies in the first two
 // days, so each later day is like the third.
-import ./generated { Fixture, Fixtures, Piece }
+import ./answers { Model }
+import ./generated { Fixture, Spot }
+import ./moves { Passenger }
 
 // Times lie within a minute of 01:00, 07:00, 13:00 or 19:00, so that they often meet or just miss.
 pub data Tick { quarter: Quarter, nudge: Nudge }
@@ -94,7 +96,7 @@ pub fn Timetable.file(self) -> Text {
 }
 
 // The positions of the lines that touch a visit.
-pub fn Timetable.touching(self, from: Int, until: Int) -> List<Size> {
+fn Timetable.touching(self, from: Int, until: Int) -> List<Size> {
   var lines = List<Size>()
   for at, outage in @outages {
     if outage.covered[until] > outage.covered[from] { lines.push(at) }
@@ -103,16 +105,16 @@ pub fn Timetable.touching(self, from: Int, until: Int) -> List<Size> {
   lines
 }
 
-pub fn Timetable.closes(self, lines: [Size], tag: Str) -> Bool {
+fn Timetable.closes(self, lines: [Size], tag: Str) -> Bool {
   lines.any(at => @outages[at].tags.has(tag))
 }
 
-pub fn Timetable.reason(self, lines: [Size], tag: Str) -> Text? {
+fn Timetable.reason(self, lines: [Size], tag: Str) -> Text? {
   lines.filter(at => @outages[at].tags.has(tag)).filter_map(at => @outages[at].reason).first()
 }
 
 // The station with just what these lines name closed.
-pub fn Timetable.closing(self, lines: [Size]) -> List<Fixture> {
+fn Timetable.closing(self, lines: [Size]) -> List<Fixture> {
   var fixtures = @fixtures
   for slot, edit fixture in fixtures {
     fixture.states[0].is_closed = @closes(lines, "T{slot}")
@@ -120,4 +122,53 @@ pub fn Timetable.closing(self, lines: [Size]) -> List<Fixture> {
   }
 
   fixtures
+}
+
+// A passenger's visit, which starts at the minute `from`, under a timetable.
+pub data Booking { timetable: Timetable, passenger: Passenger, from: Int, length: Int }
+
+// The lines of the timetable that touch the visit, if it's moved to `start`.
+fn Booking.touching(self, start: Int) -> List<Size> { @timetable.touching(start, start + @length) }
+
+// The station as it is for a visit that starts then.
+pub fn Booking.model(self, start: Int) -> Model {
+  Model(@timetable.closing(@touching(start)), @passenger)
+}
+
+// What the Closed: line should list, in alphabetical order.
+pub fn Booking.closed(self) -> Text {
+  lines = @touching(@from)
+  pieces = generated.all_pieces(@timetable.closing(lines)).filter(piece => piece.state.is_closed)
+  names = pieces.map(
+    piece => piece.name()
+      + (@timetable.reason(lines, piece.tag).map(reason => " ({reason})") else "")
+  )
+  if names.is_empty() { "nothing" } else { names.sorted().join(", ") }
+}
+
+// The line that should end an answer with no route.
+pub fn Booking.next_time(self, starts: [Spot], goals: [Spot]) -> Text {
+  var tried = Set<List<Size>>()
+  for start in @from + 1..=3 * 1440 {
+    if tried.has(@touching(start)) { continue }
+
+    tried.add(@touching(start))
+    if @model(start).shortest(starts, goals) is not none {
+      return "The next time with a route is {written(start)}."
+    }
+  }
+
+  "As the outages stand, there is no route in the next 365 days."
+}
+
+// The line that should end directions that use this equipment, if there is one.
+pub fn Booking.holds_until(self, names: [Text]) -> Text? {
+  for minute in @from + @length..=@from + @length + 1440 {
+    lines = @timetable.touching(minute, minute + 1)
+    name =
+      names.first_where(each => @timetable.closes(lines, each.cut(' ').1 else "")) else continue
+    return "These directions hold until {written(minute)}, when {name} closes."
+  }
+
+  none
 }
