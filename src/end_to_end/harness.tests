@@ -1,9 +1,8 @@
 // Gives generated stations to the real main, and checks what it prints against the plain model.
 import server/scenarios { run_command, write_file }
 import ../answers { Model }
-import ../following
+import ../following { Trip }
 import ../generated { Fixture, Floor, Spot }
-import ../main { equipment_used }
 import ../moves { Passenger }
 import ../timetables { Booking }
 
@@ -56,41 +55,56 @@ fn options_for_booking(booking: Booking) -> Text {
   "--outages plan {visit}{options_for(booking.passenger)}"
 }
 
-pub fn check_route(model: Model, starts: [Spot], goals: [Spot], arguments: Str) {
-  answer = run_command("route model {arguments}")
-  expect answer.stderr == ""
-  lines = answer.stdout.lines()[4..]
+// What `route` printed. `trip` is where its steps lead, and is none if there's no route. `remarks`
+// are the lines after the steps, or after "There is no route."
+data Answer { heading: List<Text>, trip: Trip?, remarks: List<Text> }
+
+// There have to be directions just when the model has a route, and they have to be a shortest one.
+fn ask_for_route(model: Model, starts: [Spot], goals: [Spot], arguments: Str) -> Answer {
+  printed = run_command("route model {arguments}")
+  expect printed.stderr == ""
+  paragraphs = printed.stdout.split_text("\n\n").map(paragraph => lines_of(paragraph))
   shortest = model.shortest(starts, goals) else {
-    expect answer.exit_code == 1 and lines[0] == "There is no route."
-    expect answers.flattened(lines[1..]) == model.explanation(starts, goals)
-    return
+    [heading, explanation] = paragraphs else panic("expected an explanation: {printed.stdout}")
+    expect printed.exit_code == 1 and explanation[0] == "There is no route."
+    return Answer { heading, trip: none, remarks: copy explanation[1..] }
   }
 
-  trip = following.follow(model, lines[..shortest + 2])
-  expect answer.exit_code == 0 and starts.has(trip.start) and goals.has(trip.end)
-  expect lines[shortest + 2..].join("\n")
-    == "\n" + model.warnings(starts, goals, trip.moves).join("\n")
+  [heading, steps, remarks] = paragraphs else panic("expected directions: {printed.stdout}")
+  trip = following.follow(model, steps)
+  expect printed.exit_code == 0 and trip.moves.size == shortest
+  expect starts.has(trip.start) and goals.has(trip.end)
+  Answer { heading, trip, remarks }
+}
+
+fn lines_of(paragraph: Str) -> List<Text> { paragraph.lines().map(line => "{line}") }
+
+pub fn check_route(model: Model, starts: [Spot], goals: [Spot], arguments: Str) {
+  answer = ask_for_route(model, starts, goals, arguments)
+  expect answer.heading is [_title, _needs, _closed]
+  if answer.trip is some(trip) {
+    expect answer.remarks == model.warnings(starts, goals, trip.moves)
+  } else {
+    expect answers.flattened(answer.remarks) == model.explanation(starts, goals)
+  }
 }
 
 pub fn check_booking(booking: Booking, from: Spot, to: Spot) {
-  arguments = "route model --from {from.name()} --to {to.name()} {options_for_booking(booking)}"
-  answer = run_command(arguments)
-  lines = answer.stdout.lines()
-  expect lines[3].trim_prefix("Closed: ").split_text(", ").list().sorted().join(", ")
+  model = booking.model(booking.from)
+  arguments = "--from {from.name()} --to {to.name()} {options_for_booking(booking)}"
+  answer = ask_for_route(model, [from], [to], arguments)
+  [_title, _needs, _when, closed] = answer.heading else panic("expected a heading with a visit")
+  expect closed.trim_prefix("Closed: ").split_text(", ").list().sorted().join(", ")
     == booking.closed()
 
-  model = booking.model(booking.from)
-  shortest = model.shortest([from], [to]) else {
-    expect answer.exit_code == 1 and lines.last() == booking.next_time([from], [to])
-    return
+  if answer.trip is some(trip) {
+    var expected = model.warnings([from], [to], trip.moves)
+    names = trip.moves.filter_map(move => move.piece.map(piece => piece.name()))
+    if booking.holds_until(names) is some(line) { expected.push(line) }
+    expect answer.remarks == expected
+  } else {
+    expect answer.remarks.last() == booking.next_time([from], [to])
   }
-
-  trip = following.follow(model, lines[5..shortest + 7])
-  expect answer.exit_code == 0 and (trip.start, trip.end) == (from, to)
-  var ending = model.warnings([from], [to], trip.moves)
-  names = equipment_used(arguments).split_text(", ").map(name => "{name}")
-  if booking.holds_until(names) is some(line) { ending.push(line) }
-  expect lines[shortest + 8..].join("\n") == ending.join("\n")
 }
 
 // Checks one way in or out, given the rest of its first line and the lines that are below it.
