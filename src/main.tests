@@ -10,43 +10,6 @@ pub const halt = """
   Street : =(Lane)=  =(Yard)=
   """
 
-pub fn with_tool(scene: fn()) {
-  scenarios.run(main, autostart: false, files: [("halt", halt), ("harbour", harbour)], scene)
-}
-
-pub fn refused(message: Str) -> CommandResult {
-  CommandResult { exit_code: 2, stderr: "stepfree: {message}\n" }
-}
-
-test "a station that can't be read is refused" with scenarios {
-  with_tool(() => {
-    expect run_command("areas x") == refused("x: no such file or folder")
-    write_file("bad", halt + "?")
-    expect run_command("areas bad")
-      == refused("bad: line 3, column 28: \"?\" isn't a mark of a sketch")
-  })
-}
-
-test "a reader that goes away ends the tool with 141" with scenarios {
-  with_tool(() => {
-    process = start_command("areas halt")
-    process.close_output()
-    expect process.wait_for_exit(1m) == 141
-  })
-}
-
-// The equipment in the directions that a command prints.
-pub fn equipment_used(arguments: Str) -> Text {
-  steps = run_command(arguments).stdout.lines().filter(line => line.contains(". Go "))
-  steps
-    .filter_map(step => {
-      (_, after) = step.cut_text(" to ")
-      (name, rest) = (try after).cut_text(". ")
-      if rest is none { none } else { "{name}" }
-    })
-    .join(", ")
-}
-
 pub const quayside = """
   station Quayside
   entrance Quay
@@ -67,12 +30,48 @@ pub const quayside = """
 
   """
 
-pub const directions_to_platform_1 = """
+// From High Street at Harbour Road, with --step-free.
+pub const steps_to_platform_1 = """
   1. Start at High Street (Street).
   2. Go east to elevator A. Enter by its west door, ride down to Concourse, and leave by the opposite door.
   3. Go east to gate G2. Pass through it.
   4. Go east to elevator B. Enter by its west door, ride down to Tracks, and leave by the same door.
   5. Go west to Platform 1.
-
-  This journey is cut off if elevator A or elevator B fails.
   """
+
+pub fn with_tool(scene: fn()) {
+  scenarios.run(main, autostart: false, files: [("halt", halt), ("harbour", harbour)], scene)
+}
+
+pub fn refused(message: Str) -> CommandResult {
+  CommandResult { exit_code: 2, stderr: "stepfree: {message}\n" }
+}
+
+// The equipment in the directions that a command prints.
+pub fn equipment_used(arguments: Str) -> Text {
+  steps = run_command(arguments).stdout.lines().filter(line => line.contains(". Go "))
+  steps
+    .filter_map(step => {
+      (_, after) = step.cut_text(" to ")
+      (name, rest) = (try after).cut_text(". ")
+      if rest is none { none } else { "{name}" }
+    })
+    .join(", ")
+}
+
+test "a station that can't be read is refused" with scenarios {
+  with_tool(() => {
+    expect run_command("areas x") == refused("x: no such file or folder")
+    write_file("bad", halt + "?")
+    expect run_command("areas bad")
+      == refused("bad: line 3, column 28: \"?\" isn't a mark of a sketch")
+  })
+}
+
+test "a reader that goes away ends the tool with 141" with scenarios {
+  with_tool(() => {
+    process = start_command("areas halt")
+    process.close_output()
+    expect process.wait_for_exit(1m) == 141
+  })
+}

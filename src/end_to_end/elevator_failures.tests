@@ -1,6 +1,6 @@
 // The risk line of a route, and the "But if" lines after it.
 import server/scenarios { CommandResult, run_command, write_file }
-import ../main { with_tool }
+import ../main { steps_to_platform_1, with_tool }
 
 test "route names the elevators that the journey depends on" with scenarios {
   with_tool(() => {
@@ -51,11 +51,7 @@ test "they're warned if the only other way starts at another entrance" with scen
     When: 2027-03-06 21:30 until 2027-03-06 22:00
     Closed: nothing
 
-    1. Start at High Street (Street).
-    2. Go east to elevator A. Enter by its west door, ride down to Concourse, and leave by the opposite door.
-    3. Go east to gate G2. Pass through it.
-    4. Go east to elevator B. Enter by its west door, ride down to Tracks, and leave by the same door.
-    5. Go west to Platform 1.
+    {steps_to_platform_1}
 
     This journey is cut off if elevator B fails.
     But if elevator A has failed when you reach it, there is no route from High Street (Street).

@@ -1,6 +1,6 @@
 // Which gate of a bank the directions name, and the warning when a wider one can't be used.
 import server/scenarios { CommandResult, run_command, write_file }
-import ../main { directions_to_platform_1, equipment_used, with_tool }
+import ../main { equipment_used, steps_to_platform_1, with_tool }
 
 test "a step-free route goes through the widest gate" with scenarios {
   expected = """
@@ -8,11 +8,7 @@ test "a step-free route goes through the widest gate" with scenarios {
     Needs: step-free
     Closed: nothing
 
-    1. Start at High Street (Street).
-    2. Go east to elevator A. Enter by its west door, ride down to Concourse, and leave by the opposite door.
-    3. Go east to gate G2. Pass through it.
-    4. Go east to elevator B. Enter by its west door, ride down to Tracks, and leave by the same door.
-    5. Go west to Platform 1.
+    {steps_to_platform_1}
 
     This journey is cut off if elevator A or elevator B fails.
 
@@ -177,17 +173,17 @@ test "a wider gate on another route doesn't change the route" with scenarios {
 
 test "the widest gate is named until it closes, and then the next widest" with scenarios {
   journey = "route harbour --from 'High Street' --to 'Platform 1' --step-free --outages works"
+  directions = "{steps_to_platform_1}\n\nThis journey is cut off if elevator A or elevator B fails."
   with_tool(() => {
     write_file("works", "G1 [until 2027-03-06 09:00]\nG2 [from 2027-03-06 12:30]\n")
     expect run_command("{journey} --at '2027-03-06 12:00'").stdout.ends_with(
-      "{directions_to_platform_1}\nThese directions hold until 2027-03-06 12:30, when gate G2 closes.\n"
+      "{directions}\nThese directions hold until 2027-03-06 12:30, when gate G2 closes.\n"
     )
     expect equipment_used("{journey} --at '2027-03-06 12:01'") == "elevator A, gate G1, elevator B"
 
     // The narrow gate isn't on the route, so its closing doesn't matter.
     write_file("works", "G1 [from 2027-03-06 12:30]\n")
-    expect run_command("{journey} --at '2027-03-06 12:00'").stdout
-      .ends_with("{directions_to_platform_1}\n")
+    expect run_command("{journey} --at '2027-03-06 12:00'").stdout.ends_with("{directions}\n")
   })
 }
 

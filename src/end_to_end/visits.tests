@@ -1,6 +1,6 @@
 // Visits, outages with periods, how long directions hold, and when to come instead.
 import server/scenarios { CommandResult, run_command, write_file }
-import ../main { directions_to_platform_1, refused, with_tool }
+import ../main { refused, steps_to_platform_1, with_tool }
 
 test "an answer says when the visit is, which lasts 30 minutes by default" with scenarios {
   command = each("route harbour --to 'Platform 1'", "platforms harbour")
@@ -84,7 +84,9 @@ test "directions say how long they hold" with scenarios {
     When: 2027-03-06 21:30 until 2027-03-06 22:00
     Closed: escalator E1 (step chain, engineer due at 14:00)
 
-    {directions_to_platform_1}
+    {steps_to_platform_1}
+
+    This journey is cut off if elevator A or elevator B fails.
     These directions hold until 2027-03-06 22:00, when elevator B closes.
 
     """
@@ -110,7 +112,9 @@ test "a closing only counts if it's on the route, and within 24 hours of the vis
     When: 2027-03-06 12:00 until 2027-03-06 12:30
     Closed: nothing
 
-    {directions_to_platform_1}
+    {steps_to_platform_1}
+
+    This journey is cut off if elevator A or elevator B fails.
 
     """
   with_tool(() => {
