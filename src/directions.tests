@@ -1,11 +1,10 @@
-import ./drawings { drawn }
+import ./drawings { drawn, places_a_and_b }
 import ./search { shortest_route }
 
 // The directions from the place a to the place b.
 fn steps(drawing: Str) -> List<Text> {
   station = drawn(drawing)
-  from = station.find_place("a") else panic("a is drawn")
-  to = station.find_place("b") else panic("b is drawn")
+  (from, to) = places_a_and_b(station)
   route = shortest_route(station, station.equipment.map(_ => true), [from.area], [to.area])
     else panic("there's a route")
   describe(station, route, from, to, step_free: false).lines().map(line => "{line}")

@@ -1,14 +1,11 @@
 import ./conditions { Needs }
-import ./drawings { drawn }
+import ./drawings { drawn, places_a_and_b, step_free }
 import ./measures { Slope, Width }
-
-const step_free = Conditions { needs: Needs { step_free: true } }
 
 // Why there's no route from the place a to the place b.
 fn explained(drawing: Str, conditions: Conditions) -> List<Text> {
   station = drawn(drawing)
-  from = station.find_place("a") else panic("a is drawn")
-  to = station.find_place("b") else panic("b is drawn")
+  (from, to) = places_a_and_b(station)
   explain(station, conditions, Journey { starts: [from.area], goals: [to.area] })
 }
 

@@ -1,7 +1,4 @@
-import ./conditions { Needs }
-import ./drawings { drawn }
-
-const step_free = Conditions { needs: Needs { step_free: true } }
+import ./drawings { drawn, step_free }
 
 // The vital elevators on the way from the first area that's drawn to the last.
 fn vital_tags(drawing: Str, conditions: Conditions) -> List<Text> {
