@@ -30,6 +30,28 @@ pub const quayside = """
 
   """
 
+pub const canal_side = """
+  station Canal Side
+  entrance Towpath
+  platform Platform 1
+
+  sketch Main hall
+  sides west east
+  Street : (Towpath)================<|
+         :  vE1  /R1                 |A
+  Hall   : =======[G1> G2](Paid)\{P1}=|
+         :                           |
+  Tracks :              (Platform 1)<|
+
+  sketch Annex
+  Hall   : \{P1}(Lockers)
+
+  width A 110cm
+  width G2 90cm
+  slope R1 1:8
+
+  """
+
 // From High Street at Harbour Road, with --step-free.
 pub const steps_to_platform_1 = """
   1. Start at High Street (Street).

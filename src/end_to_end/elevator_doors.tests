@@ -70,3 +70,35 @@ test "the left door is used for what's exactly in line with the shaft" with scen
     ]
   })
 }
+
+test "stairs that are drawn straight below a shaft lead to its left door" with scenarios {
+  station = """
+    station Stack
+    sketch Main hall
+    sides west east
+    Street : (Road)==<+>==
+           :          |A
+    Hall   :      ===<+>==
+           :          #S1
+    Tracks :        =====(Platform 1)
+
+    """
+  expected = """
+    Stack: from Platform 1 to Road
+    Needs: none given
+    Closed: nothing
+
+    1. Start at Platform 1 (Tracks).
+    2. Go west to stairs S1. Take them up to Hall.
+    3. Go west to elevator A. Enter by its west door, ride up to Street, and leave by the same door.
+    4. Go west to Road.
+
+    This journey is cut off if elevator A fails.
+
+    """
+  with_tool(() => {
+    write_file("stack", station)
+    expect run_command("route stack --from 'Platform 1' --to Road")
+      == CommandResult { stdout: expected }
+  })
+}

@@ -115,3 +115,42 @@ test "the warnings are in the order of the route, and name any area" with scenar
       """
   })
 }
+
+test "each elevator behind a one-way gate has a warning of its own" with scenarios {
+  station = """
+    station Deep Cut
+    entrance Road
+    platform Platform 1
+
+    sketch Main hall
+    sides west east
+    Street :         |>(Lobby)[<G1](Road)[G2>]<|
+           :         |A                        |B
+    Hall   : |>[<G3]=+>=======================<+[G4>]<|
+           : |C                                       |D
+    Tracks : |>==========(Platform 1)================<|
+
+    """
+  expected = """
+    Deep Cut: from any entrance to Platform 1
+    Needs: step-free
+    Closed: nothing
+
+    1. Start at Road (Street).
+    2. Go west to gate G1. Pass through it.
+    3. Go west to elevator A. Enter by its east door, ride down to Hall, and leave by the same door.
+    4. Go west to gate G3. Pass through it.
+    5. Go to elevator C. Enter by its east door, ride down to Tracks, and leave by the same door.
+    6. Go east to Platform 1.
+
+    This journey doesn't depend on any one elevator.
+    But if elevator A has failed when you reach it, there is no route from Lobby (Street).
+    But if elevator C has failed when you reach it, there is no route from the area on Hall at line 9, column 11.
+
+    """
+  with_tool(() => {
+    write_file("cut", station)
+    expect run_command("route cut --to 'Platform 1' --step-free")
+      == CommandResult { stdout: expected }
+  })
+}

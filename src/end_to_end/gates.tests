@@ -261,3 +261,34 @@ test "they're told of the leftmost of the widest gates, and not of an equal one"
       == CommandResult { stdout: expected }
   })
 }
+
+test "a gate that closes in the visit's last minute is warned of, and not used" with scenarios {
+  expected = """
+    Harbour Road: from Platform 1 to High Street
+    Needs: step-free
+    When: 2027-03-06 11:45 until 2027-03-06 12:15
+    Closed: gate G2 (cleaning)
+
+    1. Start at Platform 1 (Tracks).
+    2. Go east to elevator B. Enter by its west door, ride up to Concourse, and leave by the same door.
+    3. Go west to gate G1. Pass through it. It is 55cm wide. Gate G2, which is 90cm wide, can't be used.
+    4. Go west to elevator A. Enter by its east door, ride up to Street, and leave by the opposite door.
+    5. Go west to High Street.
+
+    This journey is cut off if elevator B or elevator A fails.
+    These directions hold until 2027-03-06 23:30, when elevator B closes.
+
+    """
+  plan = """
+    G2 [daily from 12:14 until 12:20]: cleaning
+    A [from 2027-03-06 23:30]
+    B [daily from 23:30 until 05:45]
+
+    """
+  with_tool(() => {
+    write_file("works", plan)
+    expect run_command(
+      "route harbour --from 'Platform 1' --to 'High Street' --step-free --outages works --at '2027-03-06 11:45'"
+    ) == CommandResult { stdout: expected }
+  })
+}

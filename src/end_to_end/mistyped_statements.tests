@@ -109,6 +109,61 @@ test "an empty floor is refused, but not a gap or a floor that a shaft passes" w
   })
 }
 
+test "floors may be named like statements, and a reason may begin like a tag" with scenarios {
+  station = """
+    station Porch Lane
+    entrance Lane
+    platform Platform 1
+
+    sketch Main hall
+    Entrance hall : (Lane)========<+=====<|
+                  :                |A     |B
+    Platform level: (Platform 1)==<+=====<|
+
+    sketch Annex
+    Platform : (Shelter)
+
+    """
+  expected = """
+    Porch Lane: access to the platforms
+    Needs: step-free
+    Closed: elevator B (a part is due: Monday)
+
+    Platform 1
+      The way in is cut off if elevator A fails.
+      The way out is cut off if elevator A fails.
+
+    """
+  with_tool(() => {
+    write_file("porch", station)
+    write_file("today", "B: a part is due: Monday\n")
+    expect run_command("platforms porch --step-free --outages today")
+      == CommandResult { stdout: expected }
+  })
+}
+
+test "a platform line with a remark is refused among floors that look like it" with scenarios {
+  station = """
+    station Porch Lane
+    entrance Lane
+
+    sketch Main hall
+    Entrance hall : (Lane)========<+=====<|
+                  :                |A     |B
+    Platform level: (Platform 1)==<+=====<|
+
+    sketch Annex
+    Platform : (Shelter)
+    platform Platform 1: (northbound)
+
+    """
+  with_tool(() => {
+    write_file("porch", station)
+    expect run_command("platforms porch --step-free")
+      == refused("porch: line 11, column 1: a statement has no colon at its end")
+  })
+}
+
 // The limits that README.md gives
 
 test "a statement with a colon and a space is read as a row" with scenarios {

@@ -1,6 +1,6 @@
 // Where a route starts and ends, and what's said when there's none.
-import server/scenarios { CommandResult, run_command }
-import ../main { refused, with_tool }
+import server/scenarios { CommandResult, run_command, write_file }
+import ../main { canal_side, refused, with_tool }
 
 test "route writes directions, whatever the case of the names" with scenarios {
   expected = """
@@ -62,5 +62,25 @@ test "with no route, the answer says where access ends and what blocks it" with 
     expect run_command(
       "route harbour --from 'High Street' --to 'Platform 1' --step-free --width 85cm"
     ) == CommandResult { exit_code: 1, stdout: expected }
+  })
+}
+
+test "the blocks are followed by any shaft that passes the goal's floor" with scenarios {
+  expected = """
+    Canal Side: from any entrance to Paid
+    Needs: no escalators, no ramp steeper than 1:12
+    Closed: nothing
+
+    There is no route.
+    Access ends at Towpath (Street):
+    - escalator E1 to the area on Hall at line 9, column 10: to be avoided
+    - ramp R1 to the area on Hall at line 9, column 10: too steep at 1:8
+    The shaft of elevator A passes Hall, but has no door there.
+
+    """
+  with_tool(() => {
+    write_file("canal", canal_side)
+    expect run_command("route canal --to paid --avoid escalator --steepest 1:12 --steepest 1:8")
+      == CommandResult { exit_code: 1, stdout: expected }
   })
 }

@@ -238,3 +238,35 @@ test "platforms says when each way in or out next has a route" with scenarios {
       == CommandResult { exit_code: 1, stdout: expected }
   })
 }
+
+test "there's no next time if nothing in the sketches leads to the goal" with scenarios {
+  station = """
+    station Viaduct
+    sketch Main hall
+    Street    : (Road)======<|
+              :              |A
+    Mezzanine : (Waiting)====|
+              :              |
+    Tracks    : (Platform 1)<|
+
+    """
+  expected = """
+    Viaduct: from Road to Waiting
+    Needs: none given
+    When: 2027-03-06 12:00 until 2027-03-06 12:30
+    Closed: nothing
+
+    There is no route.
+    Access ends because nothing in the sketches leads to Waiting (Mezzanine) from:
+    - Road (Street)
+    - Platform 1 (Tracks)
+    The shaft of elevator A passes Mezzanine, but has no door there.
+    As the outages stand, there is no route in the next 365 days.
+
+    """
+  with_tool(() => {
+    write_file("viaduct", station)
+    expect run_command("route viaduct --from Road --to Waiting --at '2027-03-06 12:00'")
+      == CommandResult { exit_code: 1, stdout: expected }
+  })
+}
