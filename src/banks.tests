@@ -48,7 +48,8 @@ fn wider_than_a(drawing: Str) -> Text? {
   station = drawn(drawing)
   a = station.equipment.find_where(piece => piece.tag == "A") else panic("A is drawn")
   stops = station.equipment[a].stops
-  wider = try wider_gate(station, Leg { equipment: a, entry: stops[0], exit: stops[1] })
+  wider =
+    try index_of_wider_drawn_gate(station, Leg { equipment: a, entry: stops[0], exit: stops[1] })
   station.equipment[wider].tag
 }
 

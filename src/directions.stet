@@ -72,7 +72,7 @@ spec fn tells_how(station: Station, leg: Leg, step_free: Bool, words: [u8]) -> B
     :ramp if step_free => words.ends_with(climb(station, leg) + slope_warning(piece))
     :stairs | :escalator | :ramp => words.ends_with(climb(station, leg) + ['.'])
     :gate if step_free => any wider: Size? {
-      banks.is_wider_gate(station, leg, wider)
+      banks.is_gate_to_warn_of(station, leg, wider)
         and words.ends_with("Pass through it.".bytes + gate_warning(station, leg, wider))
     }
     :gate | :passage => true
@@ -191,9 +191,9 @@ fn describe_slope(ramp: Equipment) -> Text {
 
 // A step-free route has the widest gate that can be used, so any that's wider can't be.
 fn warn_of_wider_gate(station: Station, leg: Leg) -> Text {
-  proved require search.is_leg(station, leg)
+  proved require search.is_leg(station, leg), station.equipment[leg.equipment].kind == :gate
 
-  widest = station.equipment[banks.wider_gate(station, leg) else return ""]
+  widest = station.equipment[banks.index_of_wider_drawn_gate(station, leg) else return ""]
   width = widest.width else panic("a gate is only wider if it has a width")
   own = match station.equipment[leg.equipment].width {
     some(known) => "It is {known} wide."

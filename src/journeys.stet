@@ -46,7 +46,7 @@ pub fn find_route(station: Station, conditions: Conditions, journey: Journey) ->
 
   // Nor are they sent through a gate when they could use a wider one beside it.
   claim if result is some(route) and conditions.needs.step_free {
-    every leg in route.legs { banks.is_widest(station, conditions, leg) }
+    every leg in route.legs { banks.has_widest_usable_gate(station, conditions, leg) }
   }
 
   // Nobody is sent to a shaft where no door is drawn, or against an escalator or a gate's arrow.

@@ -1,7 +1,7 @@
 // Widths and slopes, written the same way in a station file and on the command line. Each has just
 // one form, so that millimeters or a percentage can't be taken for something roomier or gentler.
 
-pub data Width { cm: Int }
+pub data Width { cm: Int } where cm > 0
 
 pub Width is Shown {
   fn text(self) -> Text { "{@cm}cm" }
