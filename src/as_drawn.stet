@@ -232,8 +232,8 @@ pub spec fn has_every_flight(grid: Grid, equipment: [Equipment]) -> Bool {
 
 // Gates
 
-// The gate is this word of a gate line, such as G1> or <G2 or G3. It joins the floors on the line's
-// two sides, and can be passed either way, except against an arrow.
+// The gate is this word of a bank, such as G1> or <G2 or G3. It joins the floors on the bank's two
+// sides, and can be passed either way, except against an arrow.
 pub spec fn is_gate_for(grid: Grid, label: Label, word: [u8], tag: [u8], stops: [Stop]) -> Bool {
   opaque
   if stops.size != 2 { return false }

@@ -326,7 +326,7 @@ fn find_gates(grid: Grid) -> List<Equipment> {
   gates
 }
 
-// A gate line is several gates side by side, such as [G1> <G2 G3].
+// A bank is the gates in one pair of brackets, such as [G1> <G2 G3].
 fn read_gates(grid: Grid, label: Label) -> List<Equipment> {
   claim if succeeds {
     words = label.text.word_list()
