@@ -8,6 +8,11 @@ import ./station { Station }
 // Any one of the starts will do, and any one of the goals.
 pub data Journey { starts: List<Size>, goals: List<Size> }
 
+// What's left of the journey for someone who has come to the start of this leg.
+fn Journey.rest_from(self, leg: Leg) -> Journey {
+  Journey { starts: [leg.entry.area], goals: @goals }
+}
+
 // The route makes the journey, and the passenger can use everything on it.
 pub spec fn will_do(
   station: Station,
@@ -127,7 +132,7 @@ pub fn vital_elevators(
     }
 
     if station.equipment[leg.equipment].kind == :elevator
-        and is_cut_off_without(station, conditions, journey.starts, journey.goals, leg.equipment) {
+        and is_cut_off_without(station, conditions, journey, leg.equipment) {
       vital.push_unique(leg.equipment)
     }
   }
@@ -165,22 +170,21 @@ pub fn stranding_legs(
   route.legs.filter(
     leg => station.equipment[leg.equipment].kind == :elevator
       and not vital.has(leg.equipment)
-      and is_cut_off_without(station, conditions, [leg.entry.area], journey.goals, leg.equipment)
+      and is_cut_off_without(station, conditions, journey.rest_from(leg), leg.equipment)
   )
 }
 
 fn is_cut_off_without(
   station: Station,
   conditions: Conditions,
-  starts: [Size],
-  goals: [Size],
+  journey: Journey,
   equipment: Size,
 ) -> Bool {
-  claim result == every_route_takes(station, conditions, Journey { starts, goals }, equipment)
+  claim result == every_route_takes(station, conditions, journey, equipment)
 
   var usable = usable_equipment(station, conditions)
   usable[equipment] = false
-  search.shortest_route(station, usable, starts, goals) is none
+  search.shortest_route(station, usable, journey.starts, journey.goals) is none
 }
 
 pub spec fn can_reach(
