@@ -1,6 +1,7 @@
 // Puts a route into words.
 import ./as_drawn
 import ./banks
+import ./conditions { Needs }
 import ./search { Leg, Route }
 import ./station { Equipment, Place, Sketch, Station, Stop }
 
@@ -94,31 +95,25 @@ spec fn column_after(route: Route, from: Place, count: Size) -> Size {
 }
 
 // `from` and `to` are in the areas where the route starts and ends.
-pub fn describe(station: Station, route: Route, from: Place, to: Place, step_free: Bool) -> Text {
+pub fn describe(station: Station, route: Route, from: Place, to: Place, needs: Needs) -> Text {
   proved require every leg in route.legs { search.is_leg(station, leg) }
 
   var text = ""
-  for index, step in list_steps(station, route, from, to, step_free) {
+  for index, step in list_steps(station, route, from, to, needs) {
     text.add("{index + 1}. {step}\n")
   }
 
   text
 }
 
-fn list_steps(
-  station: Station,
-  route: Route,
-  from: Place,
-  to: Place,
-  step_free: Bool,
-) -> List<Text> {
+fn list_steps(station: Station, route: Route, from: Place, to: Place, needs: Needs) -> List<Text> {
   proved require every leg in route.legs { search.is_leg(station, leg) }
 
   // Each leg has a step, with the heading from where the last one let the passenger off, the
   // equipment, up or down, the doors and any warning. The last step heads for the goal.
   claim result.size == route.legs.size + 2
   claim every index, leg in route.legs {
-    tells_leg(station, column_after(route, from, index), leg, step_free, result[index + 1])
+    tells_leg(station, column_after(route, from, index), leg, needs.step_free, result[index + 1])
   }
 
   claim result[result.size - 1]
@@ -130,7 +125,14 @@ fn list_steps(
   for at, leg in route.legs {
     invariant steps.size == at + 1 and column == column_after(route, from, at)
 
-    steps.push(describe_leg(station, column, leg, step_free))
+    steps.push(
+      if needs.step_free {
+        describe_step_free_leg(station, column, leg)
+      } else {
+        describe_leg(station, column, leg)
+      }
+    )
+
     column = leg.exit.at.column
   }
 
@@ -138,12 +140,26 @@ fn list_steps(
   steps
 }
 
-fn describe_leg(station: Station, column: Size, leg: Leg, step_free: Bool) -> Text {
+fn describe_leg(station: Station, column: Size, leg: Leg) -> Text {
   proved require search.is_leg(station, leg)
-  claim tells_leg(station, column, leg, step_free, result)
+  claim tells_leg(station, column, leg, false, result)
 
   walk = walk_to(station, leg.entry.area, column, leg.entry.at.column)
-  "{walk} {station.equipment[leg.equipment].name()}. {how_to_use(station, leg, step_free)}"
+  "{walk} {station.equipment[leg.equipment].name()}. {how_to_use(station, leg)}"
+}
+
+// Someone who can't manage steps is also told a ramp's slope, and of a wider gate.
+fn describe_step_free_leg(station: Station, column: Size, leg: Leg) -> Text {
+  proved require search.is_leg(station, leg)
+  claim tells_leg(station, column, leg, true, result)
+
+  step = describe_leg(station, column, leg)
+  piece = station.equipment[leg.equipment]
+  match piece.kind {
+    :ramp => "{step} {describe_slope(piece)}"
+    :gate => "{step}{warn_of_wider_gate(station, leg)}"
+    :elevator | :escalator | :stairs | :passage => step
+  }
 }
 
 fn walk_to(station: Station, area: Size, from_column: Size, to_column: Size) -> Text {
@@ -153,18 +169,15 @@ fn walk_to(station: Station, area: Size, from_column: Size, to_column: Size) -> 
   "Go {heading} to"
 }
 
-fn how_to_use(station: Station, leg: Leg, step_free: Bool) -> Text {
+fn how_to_use(station: Station, leg: Leg) -> Text {
   proved require search.is_leg(station, leg)
-  claim tells_how(station, leg, step_free, result)
+  claim tells_how(station, leg, false, result)
 
-  piece = station.equipment[leg.equipment]
-  match piece.kind {
+  match station.equipment[leg.equipment].kind {
     :elevator => how_to_ride(station, leg)
-    :ramp if step_free => "Follow it {change_of_floor(station, leg)}. {describe_slope(piece)}"
     :ramp => "Follow it {change_of_floor(station, leg)}."
     :escalator => "Ride it {change_of_floor(station, leg)}."
     :stairs => "Take them {change_of_floor(station, leg)}."
-    :gate if step_free => "Pass through it.{warn_of_wider_gate(station, leg)}"
     :gate => "Pass through it."
     :passage => "Follow it to its other end, in {station.sketch_of(leg.exit.area).name}."
   }

@@ -7,7 +7,7 @@ fn steps(drawing: Str) -> List<Text> {
   (from, to) = places_a_and_b(station)
   route = shortest_route(station, station.equipment.map(_ => true), [from.area], [to.area])
     else panic("there's a route")
-  describe(station, route, from, to, step_free: false).lines().map(line => "{line}")
+  describe(station, route, from, to, Needs {}).lines().map(line => "{line}")
 }
 
 test "a walk within one area" {

@@ -36,9 +36,7 @@ fn journey_between(from: End, to: End) -> Journey {
 
 pub fn route_report(station: Station, conditions: Conditions, from: End, to: End) -> Report {
   proved require conditions.follows_plan()
-  claim before directions.describe(_, _, _, _, step_free) {
-    step_free == conditions.needs.step_free
-  }
+  claim before directions.describe(_, _, _, _, needs) { needs == conditions.needs }
 
   heading =
     "{station.name}: from {from.name} to {to.name}\n{describe_conditions(station, conditions)}\n"
@@ -51,7 +49,7 @@ pub fn route_report(station: Station, conditions: Conditions, from: End, to: End
 
   (start, end) = (from.place_in(found.start), to.place_in(found.end()))
   route = doors.by_nearest_doors(station, found, start, end)
-  steps = directions.describe(station, route, start, end, conditions.needs.step_free)
+  steps = directions.describe(station, route, start, end, conditions.needs)
   vital = journeys.vital_elevators(station, conditions, journey, route)
   var text = "{heading}{steps}\nThis journey {describe_risk(station, vital)}.\n"
   for leg in journeys.stranding_legs(station, conditions, journey, route, vital) {
