@@ -76,7 +76,8 @@ spec fn tells_how(station: Station, leg: Leg, step_free: Bool, words: [u8]) -> B
       banks.is_gate_to_warn_of(station, leg, wider)
         and words.ends_with("Pass through it.".bytes + gate_warning(station, leg, wider))
     }
-    :gate | :passage => true
+    :gate => words.ends_with("Pass through it.")
+    :passage => true
   }
 }
 
