@@ -10,7 +10,8 @@ fn there_and_back(drawing: Str, closed: [Str] = []) -> Text {
   ways = [Journey { starts: [0], goals: [last] }, Journey { starts: [last], goals: [0] }]
   ways
     .map(journey => {
-      route = journeys.find_route(station, conditions, journey) else return "no route"
+      shortest = journeys.shortest_route(station, conditions, journey) else return "no route"
+      route = through_widest_gates(station, conditions, shortest)
       route.legs.map(leg => station.equipment[leg.equipment].tag).join(" ")
     })
     .join(", ")

@@ -1,12 +1,32 @@
 // Answers questions about getting from some areas to others, under a passenger's conditions.
-import ./as_drawn
-import ./banks
 import ./conditions { Conditions }
 import ./search { Leg, Route }
-import ./station { Station }
+import ./station { Place, Station }
+
+// One end of a journey, where any of the places will do.
+pub data End { name: Text, places: List<Place> }
+
+pub fn End.at(place: Place) -> End { End { name: place.name, places: [place] } }
+
+// This is none if the station doesn't say where its entrances are.
+pub fn End.any_entrance(station: Station) -> End? {
+  places = station.places_that_are(:entrance)
+  if places.is_empty() { none } else { End { name: "any entrance", places } }
+}
+
+pub fn End.place_in(self, area: Size) -> Place {
+  @places.first_where(place => place.area == area) else panic("a route joins its journey's ends")
+}
 
 // Any one of the starts will do, and any one of the goals.
 pub data Journey { starts: List<Size>, goals: List<Size> }
+
+pub fn Journey.between(from: End, to: End) -> Journey {
+  Journey {
+    starts: from.places.map(place => place.area),
+    goals: to.places.map(place => place.area),
+  }
+}
 
 // What's left of the journey for someone who has come to the start of this leg.
 fn Journey.rest_from(self, leg: Leg) -> Journey {
@@ -22,49 +42,6 @@ pub spec fn will_do(
 ) -> Bool {
   search.leads(station, journey.starts, journey.goals, route)
     and every leg in route.legs { conditions.is_suitable(station.equipment[leg.equipment]) }
-}
-
-// The route to give directions for.
-pub fn find_route(station: Station, conditions: Conditions, journey: Journey) -> Route? {
-  claim if result is some(route) { will_do(station, conditions, journey, route) }
-
-  // If any route will do, one is found, and none is shorter.
-  claim every other: Route {
-    if will_do(station, conditions, journey, other) {
-      result is some(route) and route.legs.size <= other.legs.size
-    }
-  }
-
-  // Nobody is sent to closed equipment.
-  claim if result is some(route) {
-    every leg in route.legs {
-      not conditions.outages.has(station.equipment[leg.equipment].tag)
-    }
-  }
-
-  // Someone who can't manage steps is only sent by ways that are level, sloped or lifted.
-  claim if result is some(route) and conditions.needs.step_free {
-    every leg in route.legs {
-      station.equipment[leg.equipment].kind is :elevator | :ramp | :gate | :passage
-    }
-  }
-
-  // Nor are they sent through a gate when they could use a wider one beside it.
-  claim if result is some(route) and conditions.needs.step_free {
-    every leg in route.legs { banks.has_widest_usable_gate(station, conditions, leg) }
-  }
-
-  // Nobody is sent to a shaft where no door is drawn, or against an escalator or a gate's arrow.
-  claim if result is some(route) {
-    every leg in route.legs {
-      as_drawn.obeys_marks(station.drawing, station.equipment[leg.equipment], leg.entry, leg.exit)
-    }
-  }
-
-  shortest = try shortest_route(station, conditions, journey)
-  if not conditions.needs.step_free { return shortest }
-
-  banks.through_widest_gates(station, conditions, shortest)
 }
 
 // It takes the first gate of each bank that will do, which is enough to judge access and risks.

@@ -4,7 +4,7 @@ import ./drawings { drawn, step_free }
 fn vital_tags(drawing: Str, conditions: Conditions) -> List<Text> {
   station = drawn(drawing)
   journey = Journey { starts: [0], goals: [station.areas.size - 1] }
-  route = find_route(station, conditions, journey) else panic("there's a route")
+  route = shortest_route(station, conditions, journey) else panic("there's a route")
   vital_elevators(station, conditions, journey, route).map(index => station.equipment[index].tag)
 }
 

@@ -6,14 +6,15 @@ import ./closings
 import ./conditions { Conditions, Needs }
 import ./dead_ends
 import ./forecasts { Forecast }
-import ./journeys
+import ./itineraries
+import ./journeys { End }
 import ./measures { Slope, Width }
 import ./mistakes { Mistake }
 import ./outages
 import ./periods { Period }
 import ./plans { Plan }
 import ./reader
-import ./reports { End, Report }
+import ./reports { Report }
 import ./station { Equipment, Kind, Role, Station }
 import ./survey
 import ./times { Allowance, Span, Time }
@@ -209,7 +210,7 @@ fn load_conditions(station: Station, situation: Situation) -> Conditions {
 
 fn run(command: Command) -> Report {
   // Routes, risks and dead ends are all worked out with just the needs and outages that were given.
-  claim before journeys.find_route(station, conditions, _) {
+  claim before itineraries.find_route(station, conditions, _, _) {
     is_heeded(station, command, conditions)
   }
 

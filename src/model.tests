@@ -1,10 +1,12 @@
 // Compares what the program makes of each generated drawing with the plain model in moves.tests.
 import ./answers { Model }
+import ./banks
 import ./conditions { Conditions, Needs }
 import ./dead_ends
 import ./explanations
 import ./generated { Fixture, Fixtures, Floor, Spot }
-import ./journeys { Journey }
+import ./itineraries
+import ./journeys { End, Journey }
 import ./measures { Slope, Width }
 import ./moves { Passenger, distances, tags_of }
 import ./plans { Outages }
@@ -37,7 +39,7 @@ fn compare(station: Station, conditions: Conditions, model: Model, from: Spot, t
   goal = station.find_place(to.name()) else panic("every spot is drawn")
   journey = Journey { starts: [start.area], goals: [goal.area] }
   reached = distances(moves, [from], move => move.is_possible())
-  found = journeys.find_route(station, conditions, journey)
+  found = itineraries.find_route(station, conditions, End.at(start), End.at(goal))
   expect found.map(route => Int(route.legs.size)) == reached.get(to)
 
   route = found else {
@@ -68,10 +70,15 @@ fn compare(station: Station, conditions: Conditions, model: Model, from: Spot, t
     )
   }
 
-  // Choosing the gates has changed nothing else. A bank's gates are all drawn at its bracket.
+  // Choosing the gates changes nothing else. A bank's gates are all drawn at its bracket.
   plain = journeys.shortest_route(station, conditions, journey) else panic("there's a route")
-  expect route.legs.map(leg => (station.equipment[leg.equipment].at, leg.entry.at, leg.exit.at))
+  widest = banks.through_widest_gates(station, conditions, plain)
+  expect widest.legs.map(leg => (station.equipment[leg.equipment].at, leg.entry.at, leg.exit.at))
     == plain.legs.map(leg => (station.equipment[leg.equipment].at, leg.entry.at, leg.exit.at))
+
+  // With its doors chosen too, the route still has the same banks, other equipment and areas.
+  expect route.legs.map(leg => (station.equipment[leg.equipment].at, leg.exit.area))
+    == plain.legs.map(leg => (station.equipment[leg.equipment].at, leg.exit.area))
 
   elevators = tags_of(moves, move => move.piece?.kind == :elevator).keys()
   vital = elevators.filter(

@@ -1,38 +1,15 @@
 // Writes the answers that the commands print.
-import ./closings
 import ./conditions { Conditions, Needs }
 import ./directions
-import ./doors
 import ./explanations
 import ./forecasts { Forecast }
-import ./journeys { Journey }
+import ./itineraries { Itinerary }
+import ./journeys { End, Journey }
 import ./station { Place, Station }
 import ./times { Time }
 
 // `has_access` is false if the text says that some place can't be reached.
 pub data Report { text: Text, has_access: Bool }
-
-// One end of a journey, where any of the places will do.
-pub data End { name: Text, places: List<Place> }
-
-pub fn End.at(place: Place) -> End { End { name: place.name, places: [place] } }
-
-// This is none if the station doesn't say where its entrances are.
-pub fn End.any_entrance(station: Station) -> End? {
-  places = station.places_that_are(:entrance)
-  if places.is_empty() { none } else { End { name: "any entrance", places } }
-}
-
-fn End.place_in(self, area: Size) -> Place {
-  @places.first_where(place => place.area == area) else panic("a route joins its journey's ends")
-}
-
-fn journey_between(from: End, to: End) -> Journey {
-  Journey {
-    starts: from.places.map(place => place.area),
-    goals: to.places.map(place => place.area),
-  }
-}
 
 pub fn route_report(station: Station, conditions: Conditions, from: End, to: End) -> Report {
   proved require conditions.follows_plan()
@@ -40,30 +17,31 @@ pub fn route_report(station: Station, conditions: Conditions, from: End, to: End
 
   heading =
     "{station.name}: from {from.name} to {to.name}\n{describe_conditions(station, conditions)}\n"
-  journey = journey_between(from, to)
-  found = journeys.find_route(station, conditions, journey) else {
+  itinerary = itineraries.find_itinerary(station, conditions, from, to) else {
     forecast = forecast_for(station, conditions)
-    explanation = explain_no_route(station, conditions, forecast, journey).join("\n")
-    return Report { text: "{heading}There is no route.\n{explanation}\n", has_access: false }
+    lines = explain_no_route(station, conditions, forecast, Journey.between(from, to))
+    return Report { text: "{heading}There is no route.\n{lines.join("\n")}\n", has_access: false }
   }
 
-  (start, end) = (from.place_in(found.start), to.place_in(found.end()))
-  route = doors.by_nearest_doors(station, found, start, end)
-  steps = directions.describe(station, route, start, end, conditions.needs)
-  vital = journeys.vital_elevators(station, conditions, journey, route)
-  var text = "{heading}{steps}\nThis journey {describe_risk(station, vital)}.\n"
-  for leg in journeys.stranding_legs(station, conditions, journey, route, vital) {
+  steps =
+    directions.describe(station, itinerary.route, itinerary.start, itinerary.end, conditions.needs)
+  Report { text: "{heading}{steps}\n{describe_warnings(station, itinerary)}", has_access: true }
+}
+
+// The lines that follow the steps.
+fn describe_warnings(station: Station, itinerary: Itinerary) -> Text {
+  var text = "This journey {describe_risk(station, itinerary.vital)}.\n"
+  for leg in itinerary.stranding {
     (name, area) = (station.equipment[leg.equipment].name(), station.areas[leg.entry.area].label())
     text.add("But if {name} has failed when you reach it, there is no route from {area}.\n")
   }
 
-  if conditions.visit is some(visit)
-      and closings.first_closing(station, conditions, visit, route) is some(closing) {
-    name = station.equipment[route.legs[closing.leg].equipment].name()
+  if itinerary.closing is some(closing) {
+    name = station.equipment[itinerary.route.legs[closing.leg].equipment].name()
     text.add("These directions hold until {Time { minute: closing.minute }}, when {name} closes.\n")
   }
 
-  Report { text, has_access: true }
+  text
 }
 
 fn forecast_for(station: Station, conditions: Conditions) -> Forecast? {
@@ -110,9 +88,9 @@ pub fn platforms_report(
   for platform in platforms {
     inside = End.at(platform)
     way_in =
-      way_report(station, conditions, forecast, "The way in", journey_between(outside, inside))
+      way_report(station, conditions, forecast, "The way in", Journey.between(outside, inside))
     way_out =
-      way_report(station, conditions, forecast, "The way out", journey_between(inside, outside))
+      way_report(station, conditions, forecast, "The way out", Journey.between(inside, outside))
     text.add("\n{platform.name}\n{way_in.text}{way_out.text}")
     has_access = has_access and way_in.has_access and way_out.has_access
   }
