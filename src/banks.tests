@@ -2,10 +2,10 @@ import ./drawings { drawn, step_free }
 import ./journeys { Journey }
 
 // The tags on a step-free route from the first area that's drawn to the last, and on the way back.
-fn there_and_back(drawing: Str, closed: [Str] = []) -> Text {
+fn there_and_back(drawing: Str, closed_tags: [Str] = []) -> Text {
   station = drawn(drawing)
-  outages = Map<Text, Text>.of(closed, tag => ("{tag}", ""))
-  conditions = Conditions { ..step_free, outages }
+  closed = Map<Text, Text>.of(closed_tags, tag => ("{tag}", ""))
+  conditions = Conditions { ..step_free, closed }
   last = station.areas.size - 1
   ways = [Journey { starts: [0], goals: [last] }, Journey { starts: [last], goals: [0] }]
   ways

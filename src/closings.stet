@@ -1,6 +1,6 @@
 // Works out how long directions last after a visit, for a passenger who is running late.
 import ./conditions { Conditions }
-import ./plans { Closure }
+import ./plans { Outage }
 import ./search { Leg, Route }
 import ./station { Station }
 import ./times { Span, minutes_per_day }
@@ -10,7 +10,7 @@ pub data Closing { minute: Int, leg: Size }
 
 pub spec fn stays_open(
   station: Station,
-  plan: [Closure],
+  plan: [Outage],
   legs: [Leg],
   from: Int,
   until: Int,
@@ -28,7 +28,7 @@ pub fn first_closing(
   visit: Span,
   route: Route,
 ) -> Closing? {
-  proved require plans.are_outages_of(conditions.plan, visit, conditions.outages)
+  proved require plans.is_closed_by(conditions.plan, visit, conditions.closed)
   proved require every leg in route.legs {
     search.is_leg(station, leg) and conditions.is_suitable(station.equipment[leg.equipment])
   }

@@ -1,6 +1,6 @@
 // Decides which equipment a passenger can use.
 import ./measures { Slope, Width }
-import ./plans { Outages, Plan }
+import ./plans { ClosedEquipment, Plan }
 import ./station { Equipment, Kind }
 import ./times { Span }
 
@@ -14,12 +14,12 @@ pub data Needs {
 pub data Conditions {
   needs: Needs = Needs {},
   // What the plan closes during the visit. Only this decides what the passenger can use.
-  outages: Outages = Outages(),
+  closed: ClosedEquipment = ClosedEquipment(),
   plan: Plan = [],
   visit: Span? = none,
 }
 
-pub spec fn Conditions.follows_plan(self) -> Bool { plans.are_outages_of(@plan, @visit, @outages) }
+pub spec fn Conditions.follows_plan(self) -> Bool { plans.is_closed_by(@plan, @visit, @closed) }
 
 // A reason that a piece of equipment can't be used.
 pub type Barrier =
@@ -47,7 +47,7 @@ pub fn Conditions.barriers(self, piece: Equipment) -> List<Barrier> {
   if @needs.avoids.has(piece.kind) { barriers.push(:avoided) }
   if @needs.width_barrier(piece) is some(barrier) { barriers.push(barrier) }
   if @needs.slope_barrier(piece) is some(barrier) { barriers.push(barrier) }
-  if @outages.get(piece.tag) is some(reason) { barriers.push(:closed(reason)) }
+  if @closed.get(piece.tag) is some(reason) { barriers.push(:closed(reason)) }
   barriers
 }
 
@@ -90,7 +90,7 @@ pub spec fn Conditions.is_suitable(self, piece: Equipment) -> Bool {
     (some(_), none) => piece.kind != :ramp
   }
 
-  not @outages.has(piece.tag)
+  not @closed.has(piece.tag)
     and not (@needs.step_free and piece.kind is :stairs | :escalator)
     and not @needs.avoids.has(piece.kind)
     and is_wide_enough
@@ -111,7 +111,7 @@ pub spec fn Conditions.is_reason(self, piece: Equipment, barrier: Barrier) -> Bo
       and @needs.steepest is some(steepest)
       and slope.run < steepest.run
     :unknown_slope => piece.kind == :ramp and piece.slope is none and @needs.steepest is not none
-    :closed(reason) => @outages.get(piece.tag) == reason
+    :closed(reason) => @closed.get(piece.tag) == reason
     :wrong_way => false
   }
 }

@@ -39,9 +39,9 @@ test "a gate, an elevator or a ramp that hasn't been measured isn't trusted" {
 }
 
 test "closed equipment is ruled out, beside any other reason" {
-  outages = Map<Text, Text>.of_pairs([("A", "flooded")])
-  expect not Conditions { outages }.allows(plain(each(Kind.all)))
-  expect Conditions { outages }.allows(Equipment { ..plain(:stairs), tag: "A1" })
-  expect Conditions { needs: Needs { step_free: true }, outages }.barriers(plain(:stairs))
+  closed = Map<Text, Text>.of_pairs([("A", "flooded")])
+  expect not Conditions { closed }.allows(plain(each(Kind.all)))
+  expect Conditions { closed }.allows(Equipment { ..plain(:stairs), tag: "A1" })
+  expect Conditions { needs: Needs { step_free: true }, closed }.barriers(plain(:stairs))
     == [:has_steps, :closed("flooded")]
 }

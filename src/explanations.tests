@@ -29,7 +29,7 @@ test "every place where access ends is named, with all the reasons" {
       :  ^E            |A
     2 : (b)===========<+>
     """
-  conditions = Conditions { ..step_free, outages: Map.of_pairs([("A", "flooded"), ("E", "")]) }
+  conditions = Conditions { ..step_free, closed: Map.of_pairs([("A", "flooded"), ("E", "")]) }
   expect explained(drawing, conditions) == [
     "Access ends at a (1):",
     "- escalator E to b (2): not step-free, closed, only goes the other way",

@@ -1,4 +1,4 @@
-// Finds the next time that a journey has a route. Closures can change at every minute of the year,
+// Finds the next time that a journey has a route. Outages can change at every minute of the year,
 // which is too often to search each time. So an hour is searched at once, and only if no earlier
 // one is just like it.
 import ./conditions { Conditions, Needs }
@@ -6,7 +6,7 @@ import ./hour_search
 import ./journeys { Journey }
 import ./minutes { Minutes }
 import ./periods { Period }
-import ./plans { Closure }
+import ./plans { Outage }
 import ./search { Route }
 import ./station { Equipment, Station }
 import ./times { Span, minutes_per_hour }
@@ -45,8 +45,7 @@ pub proof fn asking_again_agrees(
   again: Conditions,
   moved: Span,
 ) {
-  require again.needs == conditions.needs,
-    plans.are_outages_of(conditions.plan, moved, again.outages)
+  require again.needs == conditions.needs, plans.is_closed_by(conditions.plan, moved, again.closed)
   require moved.until - moved.from == visit.until - visit.from
   claim has_route_at(station, conditions, visit, journey, moved.from)
     == not journeys.has_no_route(station, again, journey)
@@ -65,7 +64,7 @@ pub type Forecast {
   claim are_true(@station, @conditions, @visit, @hours, 365 * 24)
   claim are_complete(@station, @conditions, @visit, @hours, 365 * 24)
 
-// A closure, with its equipment's positions in the station.
+// An outage, with its equipment's positions in the station.
 data Entry { period: Period, equipment: List<Size> }
 
 pub fn Forecast.new(station: Station, conditions: Conditions, visit: Span) -> Forecast {
@@ -74,9 +73,9 @@ pub fn Forecast.new(station: Station, conditions: Conditions, visit: Span) -> Fo
 
   with_no_outages = Conditions { needs: conditions.needs }
   suitable = station.equipment.map(piece => with_no_outages.allows(piece))
-  entries = conditions.plan.map(closure => Entry {
-    period: closure.period,
-    equipment: positions_of(station, closure),
+  entries = conditions.plan.map(outage => Entry {
+    period: outage.period,
+    equipment: positions_of(station, outage),
   })
 
   prove are_entries(station, conditions.plan, entries)
@@ -147,16 +146,16 @@ pub fn Forecast.next_time(self, journey: Journey) -> Int? {
   none
 }
 
-fn positions_of(station: Station, closure: Closure) -> List<Size> {
-  claim every index, piece in station.equipment { result.has(index) == closure.tags.has(piece.tag) }
+fn positions_of(station: Station, outage: Outage) -> List<Size> {
+  claim every index, piece in station.equipment { result.has(index) == outage.tags.has(piece.tag) }
 
   var positions = List<Size>()
   for index, piece in station.equipment {
     invariant every other, each in station.equipment {
-      positions.has(other) == (other < index and closure.tags.has(each.tag))
+      positions.has(other) == (other < index and outage.tags.has(each.tag))
     }
 
-    if closure.tags.has(piece.tag) { positions.push(index) }
+    if outage.tags.has(piece.tag) { positions.push(index) }
   }
 
   positions

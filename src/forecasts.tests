@@ -17,7 +17,7 @@ fn next_after(at: Str, length: Int, source: Str) -> Text {
 
 const noon = "2027-03-06 12:00"
 
-test "the next time is when a closure ends, wherever in an hour that falls" {
+test "the next time is when an outage ends, wherever in an hour that falls" {
   ends = "2027-03-06 {each("12:01", "12:59", "13:00", "13:01", "23:59")}"
   expect next_after(noon, each(1, 30, 1440), "C [until {ends}]") == ends
 }

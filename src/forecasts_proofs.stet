@@ -62,11 +62,11 @@ spec fn are_complete(
 
 spec fn hour_begins(visit: Span, number: Int) -> Int { visit.from + 1 + 60 * number }
 
-// The entries are the plan's closures, with their equipment's positions.
-spec fn are_entries(station: Station, plan: [Closure], entries: [Entry]) -> Bool {
-  entries.size == plan.size and every at, closure in plan {
-    entries[at].period == closure.period and every index, piece in station.equipment {
-      entries[at].equipment.has(index) == closure.tags.has(piece.tag)
+// The entries are the plan's outages, with their equipment's positions.
+spec fn are_entries(station: Station, plan: [Outage], entries: [Entry]) -> Bool {
+  entries.size == plan.size and every at, outage in plan {
+    entries[at].period == outage.period and every index, piece in station.equipment {
+      entries[at].equipment.has(index) == outage.tags.has(piece.tag)
     }
   }
 }

@@ -55,7 +55,7 @@ pub fn find_route(station: Station, conditions: Conditions, from: End, to: End) 
   // Nobody is sent to closed equipment.
   claim if result is some(route) {
     every leg in route.legs {
-      not conditions.outages.has(station.equipment[leg.equipment].tag)
+      not conditions.closed.has(station.equipment[leg.equipment].tag)
     }
   }
 

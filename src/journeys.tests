@@ -22,8 +22,8 @@ test "an elevator is vital only if nothing that suits the passenger can stand in
 }
 
 test "an outage can make another elevator vital" {
-  outages = Map<Text, Text>.of_pairs([("A", "")])
-  expect vital_tags(tower, Conditions { ..step_free, outages }) == ["B", "C"]
+  closed = Map<Text, Text>.of_pairs([("A", "")])
+  expect vital_tags(tower, Conditions { ..step_free, closed }) == ["B", "C"]
 }
 
 test "an escalator that runs the other way can't stand in" {

@@ -205,7 +205,7 @@ fn load_conditions(station: Station, situation: Situation) -> Conditions {
 
   plan = load_plan(station, situation)
   visit = situation.visit()
-  Conditions { needs, outages: plans.outages_during(plan, visit), plan, visit }
+  Conditions { needs, closed: plans.closed_during(plan, visit), plan, visit }
 }
 
 fn run(command: Command) -> Report {

@@ -9,12 +9,12 @@ import ./itineraries
 import ./journeys { End, Journey }
 import ./measures { Slope, Width }
 import ./moves { Passenger, distances, tags_of }
-import ./plans { Outages }
+import ./plans { ClosedEquipment }
 import ./reader
 import ./station { Station }
 
 fn conditions_for(fixtures: [Fixture], passenger: Passenger) -> Conditions {
-  var closed = Outages()
+  var closed = ClosedEquipment()
   for piece in generated.all_pieces(fixtures) {
     if piece.state.is_closed { closed[piece.tag] = "" }
   }
@@ -26,7 +26,7 @@ fn conditions_for(fixtures: [Fixture], passenger: Passenger) -> Conditions {
     steepest: passenger.steepest.map(run => Slope { run }),
   }
 
-  Conditions { needs, outages: closed }
+  Conditions { needs, closed }
 }
 
 fn tags_at(station: Station, indexes: [Size]) -> Set<Text> {

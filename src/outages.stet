@@ -3,7 +3,7 @@
 import unicode
 import ./mistakes { Mistake }
 import ./periods { InvalidPeriod, Period }
-import ./plans { Closure, Plan }
+import ./plans { Outage, Plan }
 import ./station { Equipment, Station }
 
 const phrase_ends = ascii_set(",;")
@@ -68,7 +68,7 @@ pub fn close(
     tags.add(piece.tag)
   }
 
-  plan.push(Closure { tags, period, reason })
+  plan.push(Outage { tags, period, reason })
 }
 
 // Each line of the file is a list of names, perhaps a period in brackets, and perhaps a colon and a

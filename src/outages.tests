@@ -1,11 +1,11 @@
 import ./drawings { drawn }
-import ./plans { Outages }
+import ./plans { ClosedEquipment }
 import ./times { Span, Time }
 
-fn closed_by(source: Str, visit: Span?) -> Outages {
+fn closed_by(source: Str, visit: Span?) -> ClosedEquipment {
   var plan = Plan()
   close_listed(edit plan, drawn("1 : =[A B C]="), source, has_visit: visit is not none)
-  plans.outages_during(plan, visit)
+  plans.closed_during(plan, visit)
 }
 
 fn listed(source: Str, visit: Span? = none) -> Text {

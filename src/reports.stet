@@ -121,13 +121,13 @@ fn way_report(
 // An answer is often passed on, so it says who it's for, and which outages it allows for.
 fn describe_conditions(station: Station, conditions: Conditions) -> Text {
   closed = station.equipment.filter_map(piece => {
-    reason = try conditions.outages.get(piece.tag)
+    reason = try conditions.closed.get(piece.tag)
     if reason.is_empty() { piece.name() } else { "{piece.name()} ({reason})" }
   })
 
-  outages = if closed.is_empty() { "nothing" } else { closed.join(", ") }
+  listed = if closed.is_empty() { "nothing" } else { closed.join(", ") }
   when = conditions.visit.map(visit => "When: {visit}\n") else ""
-  "Needs: {describe_needs(conditions.needs)}\n{when}Closed: {outages}\n"
+  "Needs: {describe_needs(conditions.needs)}\n{when}Closed: {listed}\n"
 }
 
 fn describe_needs(needs: Needs) -> Text {
