@@ -1,5 +1,5 @@
 import ./drawings { drawn }
-import ./outages
+import ./plan_reader
 import ./plans { Plan }
 import ./times { Time }
 
@@ -7,7 +7,7 @@ import ./times { Time }
 fn next_after(at: Str, length: Int, source: Str) -> Text {
   station = drawn("1 : =[A B]=[C]=")
   var plan = Plan()
-  outages.close_listed(edit plan, station, source, has_visit: true)
+  plan_reader.add_file(edit plan, station, source, has_visit: true)
 
   from = (Time.read(at) else panic("{at} is a time")).minute
   forecast = Forecast(station, Conditions { plan }, Span { from, until: from + length })

@@ -10,7 +10,7 @@ import ./itineraries
 import ./journeys { End }
 import ./measures { Slope, Width }
 import ./mistakes { Mistake }
-import ./outages
+import ./plan_reader
 import ./periods { Period }
 import ./plans { Plan }
 import ./reader
@@ -94,38 +94,38 @@ fn find_end(station: Station, given: Text?) -> End {
   End.at(place)
 }
 
-spec fn has_closed_list(station: Station, plan: Plan, names: Str) -> Bool {
+spec fn has_added_list(station: Station, plan: Plan, names: Str) -> Bool {
   every piece in station.equipment {
-    if outages.is_in_list(piece, names) { plans.lists(plan, piece.tag, :always) }
+    if plan_reader.is_in_list(piece, names) { plans.lists(plan, piece.tag, :always) }
   }
 }
 
-// The file has been read, and everything that it named is closed for its line's period.
-spec fn has_closed_file(station: Station, plan: Plan, file: cli.File) -> Bool {
+// The file has been read, and the plan lists everything that it named, with its line's period.
+spec fn has_added_file(station: Station, plan: Plan, file: cli.File) -> Bool {
   any io.read_text(path, _) returned source {
     path == file.path() and every piece in station.equipment {
       every period: Period {
-        if outages.is_in_file(piece, period, source) { plans.lists(plan, piece.tag, period) }
+        if plan_reader.is_in_file(piece, period, source) { plans.lists(plan, piece.tag, period) }
       }
     }
   }
 }
 
-spec fn has_closed_all(station: Station, plan: Plan, situation: Situation) -> Bool {
-  (every file in situation.outages { has_closed_file(station, plan, file) })
-    and every names in situation.closed { has_closed_list(station, plan, names) }
+spec fn has_added_all(station: Station, plan: Plan, situation: Situation) -> Bool {
+  (every file in situation.outages { has_added_file(station, plan, file) })
+    and every names in situation.closed { has_added_list(station, plan, names) }
 }
 
 // The equipment is in one of the lists, or has this period in one of the files as it was read.
 spec fn is_named(piece: Equipment, period: Period, situation: Situation) -> Bool {
-  period == :always and (any names in situation.closed { outages.is_in_list(piece, names) })
+  period == :always and (any names in situation.closed { plan_reader.is_in_list(piece, names) })
     or any io.read_text(path, _) returned source {
-      outages.is_in_file(piece, period, source)
+      plan_reader.is_in_file(piece, period, source)
         and any file in situation.outages { path == file.path() }
     }
 }
 
-spec fn has_closed_no_more(station: Station, plan: Plan, situation: Situation) -> Bool {
+spec fn has_added_no_more(station: Station, plan: Plan, situation: Situation) -> Bool {
   every piece in station.equipment {
     every period: Period {
       if plans.lists(plan, piece.tag, period) { is_named(piece, period, situation) }
@@ -158,23 +158,23 @@ spec fn is_heeded(station: Station, command: Command, conditions: Conditions) ->
     and conditions.needs.avoids == situation.avoid
     and is_widest(conditions.needs.width, situation.width)
     and is_gentlest(conditions.needs.steepest, situation.steepest)
-    and has_closed_all(station, conditions.plan, situation)
-    and has_closed_no_more(station, conditions.plan, situation)
+    and has_added_all(station, conditions.plan, situation)
+    and has_added_no_more(station, conditions.plan, situation)
     and is_visit_of(situation, conditions.visit)
     and conditions.follows_plan()
 }
 
 fn load_plan(station: Station, situation: Situation) -> Plan {
-  claim if succeeds { has_closed_all(station, result, situation) }
-  claim if succeeds { has_closed_no_more(station, result, situation) }
+  claim if succeeds { has_added_all(station, result, situation) }
+  claim if succeeds { has_added_no_more(station, result, situation) }
 
   var plan = Plan()
   for at, file in situation.outages {
-    invariant every done in situation.outages[..at] { has_closed_file(station, plan, done) }
-    invariant has_closed_no_more(station, plan, situation)
+    invariant every done in situation.outages[..at] { has_added_file(station, plan, done) }
+    invariant has_added_no_more(station, plan, situation)
 
     source = read_text(file)
-    outages.close_listed(
+    plan_reader.add_file(
       edit plan,
       station,
       source,
@@ -185,11 +185,13 @@ fn load_plan(station: Station, situation: Situation) -> Plan {
   }
 
   for at, names in situation.closed {
-    invariant every file in situation.outages { has_closed_file(station, plan, file) }
-    invariant every done in situation.closed[..at] { has_closed_list(station, plan, done) }
-    invariant has_closed_no_more(station, plan, situation)
+    invariant every file in situation.outages { has_added_file(station, plan, file) }
+    invariant every done in situation.closed[..at] { has_added_list(station, plan, done) }
+    invariant has_added_no_more(station, plan, situation)
 
-    outages.close(edit plan, station, names) catch e { fail Refusal { message: "--closed: {e}" } }
+    plan_reader.add_list(edit plan, station, names) catch e {
+      fail Refusal { message: "--closed: {e}" }
+    }
   }
 
   plan

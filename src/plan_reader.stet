@@ -1,5 +1,5 @@
-// Reads what's closed, and when. A name that isn't known is refused, since passing over a slip of
-// the keys would leave the real equipment open.
+// Reads outage files and --closed into a plan. A name that isn't known is refused, since passing
+// over a slip of the keys would leave the real equipment open.
 import unicode
 import ./mistakes { Mistake }
 import ./periods { InvalidPeriod, Period }
@@ -33,15 +33,15 @@ pub spec fn is_in_file(piece: Equipment, period: Period, source: Str) -> Bool {
   any line in source.lines() { is_in_line(piece, period, line) }
 }
 
-// Closes everything in a list of names.
-pub fn close(
+// Adds one outage, of everything in a list of names.
+pub fn add_list(
   edit plan: Plan,
   station: Station,
   names: Str,
   period: Period = :always,
   reason: Str = "",
 ) {
-  // All that's named is closed for this period, nothing else is, and nothing is opened again.
+  // The plan gains this period for all that's named and for nothing else, and loses nothing.
   claim if succeeds {
     every piece in station.equipment {
       every when: Period {
@@ -71,9 +71,9 @@ pub fn close(
   plan.push(Outage { tags, period, reason })
 }
 
-// Each line of the file is a list of names, perhaps a period in brackets, and perhaps a colon and a
-// reason. A period is refused unless there's a visit to compare it with.
-pub fn close_listed(edit plan: Plan, station: Station, source: Str, has_visit: Bool) {
+// Adds an outage for each line of a file. A line is a list of names, perhaps a period in brackets,
+// and perhaps a colon and a reason. A period is refused unless there's a visit to compare it with.
+pub fn add_file(edit plan: Plan, station: Station, source: Str, has_visit: Bool) {
   claim if succeeds {
     every piece in station.equipment {
       every when: Period {
@@ -105,7 +105,7 @@ pub fn close_listed(edit plan: Plan, station: Station, source: Str, has_visit: B
       )
     }
 
-    close(
+    add_list(
       edit plan,
       station,
       names_in(line),

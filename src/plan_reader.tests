@@ -4,7 +4,7 @@ import ./times { Span, Time }
 
 fn closed_by(source: Str, visit: Span?) -> ClosedEquipment {
   var plan = Plan()
-  close_listed(edit plan, drawn("1 : =[A B C]="), source, has_visit: visit is not none)
+  add_file(edit plan, drawn("1 : =[A B C]="), source, has_visit: visit is not none)
   plans.closed_during(plan, visit)
 }
 
