@@ -65,7 +65,7 @@ pub type Forecast {
   claim are_complete(@station, @conditions, @visit, @hours, 365 * 24)
 
 // An outage, with its equipment's positions in the station.
-data Entry { period: Period, equipment: List<Size> }
+data IndexedOutage { period: Period, equipment: List<Size> }
 
 pub fn Forecast.new(station: Station, conditions: Conditions, visit: Span) -> Forecast {
   claim identical(result.station, station) and identical(result.conditions, conditions)
@@ -73,12 +73,12 @@ pub fn Forecast.new(station: Station, conditions: Conditions, visit: Span) -> Fo
 
   with_no_outages = Conditions { needs: conditions.needs }
   suitable = station.equipment.map(piece => with_no_outages.allows(piece))
-  entries = conditions.plan.map(outage => Entry {
+  outages = conditions.plan.map(outage => IndexedOutage {
     period: outage.period,
     equipment: positions_of(station, outage),
   })
 
-  prove are_entries(station, conditions.plan, entries)
+  prove are_indexed(station, conditions.plan, outages)
 
   var hours = List<Hour>(), seen = Set<List<Minutes>>()
   for number in 0..days_ahead * 24 {
@@ -89,10 +89,10 @@ pub fn Forecast.new(station: Station, conditions: Conditions, visit: Span) -> Fo
     }
 
     begins = visit.from + 1 + number * minutes_per_hour
-    usable = usable_in_hour(suitable, entries, begins, visit.until - visit.from)
+    usable = usable_in_hour(suitable, outages, begins, visit.until - visit.from)
     prove every index, piece in station.equipment {
       every minute in 0..60 {
-        is_blocked(entries, index, begins + minute, begins + minute + visit.until - visit.from)
+        is_closed(outages, index, begins + minute, begins + minute + visit.until - visit.from)
           == plans.closes(
             conditions.plan,
             piece.tag,
@@ -161,64 +161,70 @@ fn positions_of(station: Station, outage: Outage) -> List<Size> {
   positions
 }
 
-fn usable_in_hour(suitable: [Bool], entries: [Entry], begins: Int, length: Int) -> List<Minutes> {
+fn usable_in_hour(
+  suitable: [Bool],
+  outages: [IndexedOutage],
+  begins: Int,
+  length: Int,
+) -> List<Minutes> {
   require length > 0
   claim result.size == suitable.size
   claim every index, minutes in result {
     every minute in 0..60 {
       minutes.has(minute)
         == (suitable[index]
-          and not is_blocked(entries, index, begins + minute, begins + minute + length))
+          and not is_closed(outages, index, begins + minute, begins + minute + length))
     }
   }
 
   var usable = suitable.map(suits => if suits { Minutes.all() } else { Minutes.empty() })
-  for at, entry in entries {
+  for at, outage in outages {
     invariant every index, minutes in usable {
       every minute in 0..60 {
         minutes.has(minute)
           == (suitable[index]
-            and not is_blocked(entries[..at], index, begins + minute, begins + minute + length))
+            and not is_closed(outages[..at], index, begins + minute, begins + minute + length))
       }
     }
 
-    blocked = blocked_starts(entry.period, begins, length)
-    if not blocked.is_empty() { block(edit usable, entry.equipment, blocked) }
+    clashing = clashing_starts(outage.period, begins, length)
+    if not clashing.is_empty() { rule_out(edit usable, outage.equipment, clashing) }
   }
 
   usable
 }
 
-fn block(edit usable: List<Minutes>, equipment: [Size], blocked: Minutes) {
+fn rule_out(edit usable: List<Minutes>, equipment: [Size], clashing: Minutes) {
   claim usable.size == old usable.size
   claim every index, minutes in usable {
     every minute in 0..60 {
       minutes.has(minute)
-        == ((old usable)[index].has(minute) and not (equipment.has(index) and blocked.has(minute)))
+        == ((old usable)[index].has(minute) and not (equipment.has(index) and clashing.has(minute)))
     }
   }
 
-  for position in equipment { usable[position] = usable[position].difference(blocked) }
+  for position in equipment { usable[position] = usable[position].difference(clashing) }
 }
 
 // The minutes of an hour at which a visit of this length can't start without touching the period.
-fn blocked_starts(period: Period, begins: Int, length: Int) -> Minutes {
+fn clashing_starts(period: Period, begins: Int, length: Int) -> Minutes {
   require length > 0
   claim every minute in 0..60 {
     result.has(minute) == period.covers_any(begins + minute, begins + minute + length)
   }
 
   until = begins + minutes_per_hour - 1 + length
-  var blocked = Minutes.empty(), from = begins
+  var clashing = Minutes.empty(), from = begins
   while from < until and period.first_stretch(Span { from, until }) is some(stretch) {
     invariant every minute in 0..60 {
-      blocked.has(minute) == period.covers_any(begins + minute, min(begins + minute + length, from))
+      clashing.has(minute)
+        == period.covers_any(begins + minute, min(begins + minute + length, from))
     }
 
     starts = Minutes.between(stretch.from - length + 1 - begins, stretch.until - begins)
-    blocked = blocked.union(starts)
+    clashing = clashing.union(starts)
     from = stretch.until
   }
 
-  blocked
+  clashing
 }

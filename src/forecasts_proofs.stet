@@ -62,18 +62,18 @@ spec fn are_complete(
 
 spec fn hour_begins(visit: Span, number: Int) -> Int { visit.from + 1 + 60 * number }
 
-// The entries are the plan's outages, with their equipment's positions.
-spec fn are_entries(station: Station, plan: [Outage], entries: [Entry]) -> Bool {
-  entries.size == plan.size and every at, outage in plan {
-    entries[at].period == outage.period and every index, piece in station.equipment {
-      entries[at].equipment.has(index) == outage.tags.has(piece.tag)
+// The outages are those of the plan, with their equipment's positions.
+spec fn are_indexed(station: Station, plan: [Outage], outages: [IndexedOutage]) -> Bool {
+  outages.size == plan.size and every at, outage in plan {
+    outages[at].period == outage.period and every index, piece in station.equipment {
+      outages[at].equipment.has(index) == outage.tags.has(piece.tag)
     }
   }
 }
 
-spec fn is_blocked(entries: [Entry], index: Size, from: Int, until: Int) -> Bool {
-  any entry in entries {
-    entry.equipment.has(index) and entry.period.covers_any(from, until)
+spec fn is_closed(outages: [IndexedOutage], index: Size, from: Int, until: Int) -> Bool {
+  any outage in outages {
+    outage.equipment.has(index) and outage.period.covers_any(from, until)
   }
 }
 
