@@ -22,30 +22,24 @@ pub spec fn stays_open(
 }
 
 // The first time that anything on the route closes, if that's 24 hours or less after the visit.
-pub fn first_closing(
-  station: Station,
-  conditions: Conditions,
-  visit: Span,
-  route: Route,
-) -> Closing? {
-  proved require plans.is_closed_by(conditions.plan, visit, conditions.closed)
+// It's none if no time was given for the visit.
+pub fn first_closing(station: Station, conditions: Conditions, route: Route) -> Closing? {
+  proved require conditions.follows_plan()
   proved require every leg in route.legs {
     search.is_leg(station, leg) and conditions.is_suitable(station.equipment[leg.equipment])
   }
 
   // Nobody finds anything closed between setting off and the time that they're given. If they're
   // given none, they have 24 hours after the visit.
-  claim stays_open(
-    station,
-    conditions.plan,
-    route.legs,
-    visit.from,
-    result?.minute else (visit.until + 1440 + 1),
-  )
+  claim if conditions.visit is some(visit) {
+    until = result?.minute else (visit.until + 1440 + 1)
+    stays_open(station, conditions.plan, route.legs, visit.from, until)
+  }
 
   // The piece that's named does close then, and nothing that's met before it does.
   claim if result is some(closing) {
-    visit.until <= closing.minute <= visit.until + 1440
+    conditions.visit is some(visit)
+      and visit.until <= closing.minute <= visit.until + 1440
       and closing.leg < route.legs.size
       and stays_open(
         station,
@@ -62,6 +56,7 @@ pub fn first_closing(
       )
   }
 
+  visit = try conditions.visit
   window = Span { from: visit.until, until: visit.until + minutes_per_day + 1 }
   var first: Closing? = none
   for at, leg in route.legs {

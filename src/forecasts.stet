@@ -67,10 +67,14 @@ pub type Forecast {
 // An outage, with its equipment's positions in the station.
 data IndexedOutage { period: Period, equipment: List<Size> }
 
-pub fn Forecast.new(station: Station, conditions: Conditions, visit: Span) -> Forecast {
-  claim identical(result.station, station) and identical(result.conditions, conditions)
-  claim result.visit == visit
+// This is none if no time was given for the visit.
+pub fn forecast_for(station: Station, conditions: Conditions) -> Forecast? {
+  claim result?.visit == conditions.visit
+  claim if result is some(forecast) {
+    identical(forecast.station, station) and identical(forecast.conditions, conditions)
+  }
 
+  visit = try conditions.visit
   with_no_outages = Conditions { needs: conditions.needs }
   suitable = station.equipment.map(piece => with_no_outages.allows(piece))
   outages = conditions.plan.map(outage => IndexedOutage {

@@ -10,7 +10,8 @@ fn next_after(at: Str, length: Int, source: Str) -> Text {
   plan_reader.add_file(edit plan, station, source, has_visit: true)
 
   from = (Time.read(at) else panic("{at} is a time")).minute
-  forecast = Forecast(station, Conditions { plan }, Span { from, until: from + length })
+  conditions = Conditions { plan, visit: Span { from, until: from + length } }
+  forecast = forecast_for(station, conditions) else panic("there's a visit")
   forecast.next_time(Journey { starts: [0], goals: [2] }).map(minute => "{Time { minute }}")
     else "none"
 }

@@ -29,12 +29,7 @@ pub fn find_itinerary(station: Station, conditions: Conditions, from: End, to: E
   journey = Journey.between(from, to)
   vital = journeys.vital_elevators(station, conditions, journey, route)
   stranding = journeys.stranding_legs(station, conditions, journey, route, vital)
-  closing = if conditions.visit is some(visit) {
-    closings.first_closing(station, conditions, visit, route)
-  } else {
-    none
-  }
-
+  closing = closings.first_closing(station, conditions, route)
   (start, end) = (from.place_in(route.start), to.place_in(route.end()))
   Itinerary { route, start, end, vital, stranding, closing }
 }

@@ -5,7 +5,7 @@ import system
 import ./closings
 import ./conditions { Conditions, Needs }
 import ./dead_ends
-import ./forecasts { Forecast }
+import ./forecasts
 import ./itineraries
 import ./journeys { End }
 import ./measures { Slope, Width }
@@ -231,12 +231,12 @@ fn run(command: Command) -> Report {
   claim before dead_ends.find(station, conditions, _, _) { is_heeded(station, command, conditions) }
 
   // So are when to come instead, and how long directions last.
-  claim before Forecast.new(station, conditions, visit) {
-    is_heeded(station, command, conditions) and conditions.visit == visit
+  claim before forecasts.forecast_for(station, conditions) {
+    is_heeded(station, command, conditions)
   }
 
-  claim before closings.first_closing(station, conditions, visit, _) {
-    is_heeded(station, command, conditions) and conditions.visit == visit
+  claim before closings.first_closing(station, conditions, _) {
+    is_heeded(station, command, conditions)
   }
 
   match command {

@@ -18,7 +18,7 @@ pub fn route_report(station: Station, conditions: Conditions, from: End, to: End
   heading =
     "{station.name}: from {from.name} to {to.name}\n{describe_conditions(station, conditions)}\n"
   itinerary = itineraries.find_itinerary(station, conditions, from, to) else {
-    forecast = forecast_for(station, conditions)
+    forecast = forecasts.forecast_for(station, conditions)
     lines = explain_no_route(station, conditions, forecast, Journey.between(from, to))
     return Report { text: "{heading}There is no route.\n{lines.join("\n")}\n", has_access: false }
   }
@@ -42,10 +42,6 @@ fn describe_warnings(station: Station, itinerary: Itinerary) -> Text {
   }
 
   text
-}
-
-fn forecast_for(station: Station, conditions: Conditions) -> Forecast? {
-  Forecast(station, conditions, try conditions.visit)
 }
 
 // Says what blocks the journey and, if the visit has a time, when to come instead.
@@ -84,7 +80,7 @@ pub fn platforms_report(
 ) -> Report {
   var text = "{station.name}: access to the platforms\n{describe_conditions(station, conditions)}"
   var has_access = true
-  forecast = forecast_for(station, conditions)
+  forecast = forecasts.forecast_for(station, conditions)
   for platform in platforms {
     inside = End.at(platform)
     way_in =
