@@ -30,7 +30,8 @@ pub fn first_closing(station: Station, conditions: Conditions, route: Route) -> 
   }
 
   // Nobody finds anything closed between setting off and the time that they're given. If they're
-  // given none, they have 24 hours after the visit.
+  // given none, they have 24 hours after the visit. That's written out as 1440, so that a slip in
+  // minutes_per_day can't change the claims too.
   claim if conditions.visit is some(visit) {
     until = result?.minute else (visit.until + 1440 + 1)
     stays_open(station, conditions.plan, route.legs, visit.from, until)

@@ -9,10 +9,11 @@ import ./periods { Period }
 import ./plans { Outage }
 import ./search { Route }
 import ./station { Equipment, Station }
-import ./times { Span, minutes_per_hour }
+import ./times { Span, hours_per_day, minutes_per_hour }
 
 part forecasts_proofs
 
+// The claims write out 365, 60 and 1440, so that a slip in a constant can't change them too.
 pub const days_ahead = 365
 
 // The equipment suits the passenger, and is open for all of a visit that starts at `start`.
@@ -85,7 +86,7 @@ pub fn forecast_for(station: Station, conditions: Conditions) -> Forecast? {
   prove are_indexed(station, conditions.plan, outages)
 
   var hours = List<Hour>(), seen = Set<List<Minutes>>()
-  for number in 0..days_ahead * 24 {
+  for number in 0..days_ahead * hours_per_day {
     invariant are_true(station, conditions, visit, hours, number)
     invariant are_complete(station, conditions, visit, hours, number)
     invariant every known in seen {
