@@ -2,6 +2,7 @@
 // line of the file, so marks are neighbors exactly when they look like it in an editor.
 import unicode
 import ./mistakes { Mistake, Position }
+import ./slips
 import ./station { Area }
 
 // A line is what runs between floors. It has a tag beside one of its marks.
@@ -131,14 +132,7 @@ pub fn Grid.add_row(edit self, sketch: Size, margin: Str, drawing: Str) {
     rest = rest[token.source.size..]
   }
 
-  // A mistyped statement, such as "Annex:", would be lost if it were taken for a floor.
-  if row.floor is some(floor) and row.cells.all(cell => cell.mark == :blank) {
-    fail Mistake.in_row(
-      @rows.size,
-      "nothing is drawn on floor {floor}. Draw it, or correct or remove this line",
-    )
-  }
-
+  slips.check_floor_is_drawn(@rows.size, row)
   @rows.push(row)
 }
 

@@ -2,8 +2,10 @@
 // describes the format.
 import unicode
 import ./grid { Grid }
+import ./keywords { Keyword }
 import ./measures { Slope, Width }
 import ./mistakes { Mistake, Position }
+import ./slips { DoubtfulRows }
 import ./station { Equipment, Place, Role, Sketch, Station }
 import ./tracing
 
@@ -23,8 +25,7 @@ type Draft {
   can_name_sides: Bool = false,
   designations: List<Designation> = [],
   measurements: List<Measurement> = [],
-  // For each row such as "platform level : (Hall)", the place that it would name as a statement.
-  doubtful_rows: Map<Size, Text> = Map(),
+  doubtful_rows: DoubtfulRows = DoubtfulRows(),
 }
 
 pub fn read_station(source: Str) -> Station {
@@ -36,7 +37,7 @@ pub fn read_station(source: Str) -> Station {
   if draft.grid.areas.is_empty() { fail Mistake.in_row(0, "no floor is drawn") }
 
   var places = find_places(draft.grid)
-  check_doubtful_rows(places, draft.doubtful_rows)
+  slips.check_doubtful_rows(draft.doubtful_rows, places)
   record_roles(edit places, draft.designations)
   var equipment = tracing.find_equipment(draft.grid)
   record_measurements(edit equipment, draft.measurements)
@@ -70,7 +71,12 @@ fn Draft.add_row(edit self, row: Size, margin: Str, drawing: Str) {
   }
 
   floor = unicode.trim(margin)
-  @check_for_statement(row, floor, drawing.trim())
+  match slips.judge_row(floor, drawing.trim()) {
+    :statement => fail slips.stray_colon(row)
+    :statement_if_drawn(place) => @doubtful_rows[row] = place
+    :row => {}
+  }
+
   if not floor.is_empty() {
     key = unicode.name_key(floor)
     if @floors.has(key) {
@@ -84,44 +90,9 @@ fn Draft.add_row(edit self, row: Size, margin: Str, drawing: Str) {
   @grid.add_row(@sketches.size - 1, margin, drawing)
 }
 
-// A statement with a colon after it, and perhaps a remark in brackets, has the form of a row. As a
-// floor it would be passed over, and a platform or a sketch would be lost.
-fn Draft.check_for_statement(edit self, row: Size, floor: Str, drawing: Str) {
-  word = unicode.words(floor).first() else return
-  keyword = Keyword.from_name(word.lower_ascii()) else return
-  if drawing.is_empty() { fail stray_colon(row) }
-
-  remark = lone_place(drawing) else return
-  rest = unicode.trim(floor[word.size..])
-  match keyword {
-    :sketch | :sides | :width | :slope => fail stray_colon(row)
-
-    // Real floors begin with these words too, as in "Entrance hall : (Hall)".
-    :entrance | :platform => if unicode.name_key(rest) != unicode.name_key(remark) {
-      @doubtful_rows[row] = rest
-    }
-    :station => {}
-  }
-}
-
-// What's in the brackets, if they're all that is drawn.
-fn lone_place(drawing: Str) -> Str? {
-  (name, after) = (try drawing.strip_prefix("(")).cut(')')
-  if after == "" { name } else { none }
-}
-
-fn check_doubtful_rows(places: [Place], rows: Map<Size, Text>) {
-  drawn = Set.of(places.map(place => unicode.name_key(place.name)))
-  for row, name in rows {
-    if drawn.has(unicode.name_key(name)) { fail stray_colon(row) }
-  }
-}
-
-fn stray_colon(row: Size) -> Mistake { Mistake.in_row(row, "a statement has no colon at its end") }
-
 fn Draft.add_statement(edit self, row: Size, line: Str) {
   (word, after) = line.cut(' ')
-  keyword = Keyword.from_name(word) else fail Mistake.in_row(row, not_a_statement())
+  keyword = Keyword.from_name(word) else fail Mistake.in_row(row, keywords.not_a_statement())
   rest = unicode.trim(after else "")
   if rest.is_empty() { fail keyword.misused(row) }
 
@@ -163,25 +134,6 @@ fn Draft.add_statement(edit self, row: Size, line: Str) {
       @measurements.push(Measurement { row, tag, measure: :slope(slope) })
     }
   }
-}
-
-table Keyword | example: Str {
-  station     | "Riverside"
-  sketch      | "Main hall"
-  sides       | "west east"
-  entrance    | "High Street"
-  platform    | "Platform 1"
-  width       | "G1 90cm"
-  slope       | "R1 1:12"
-}
-
-fn Keyword.misused(self, row: Size) -> Mistake {
-  Mistake.in_row(row, "expected a line such as: {@name} {@example}")
-}
-
-fn not_a_statement() -> Text {
-  keywords = Keyword.all.map(keyword => keyword.name).join(", ")
-  "a line either begins with one of {keywords}, or is a row with \": \" before its drawing"
 }
 
 fn find_places(grid: Grid) -> List<Place> {

@@ -157,6 +157,14 @@ test "an empty floor doesn't hide another mistake in its own line, or in a line 
   expect mistake_in("Roof :\nAttic :\nUp : ?") == empty_floor_at(3, "Roof")
 }
 
+test "a doubtful row is settled after every line and place, and before roles and equipment" {
+  doubtful = "1 : (a)\nplatform a: (north)\n"
+  expect mistake_in(doubtful + "Roof :") == empty_floor_at(5, "Roof")
+  expect mistake_in(doubtful + "2 : (a)").starts_with("line 5, column 5: a is already the name")
+  expect mistake_in(doubtful + each("platform b", "2 : <", "entrance a: (south)"))
+    == "line 4, column 1: a statement has no colon at its end"
+}
+
 test "one mark that passes is enough for a floor" {
   expect drawn("1 : <|A\n2 :  |\n3 : <|").equipment[0].passes == ["2"]
   mark = each("#", "^", "v", "/", "\\")
