@@ -143,25 +143,46 @@ pub fn read_ending(line: Str) -> Ending {
   Ending { period: periods.read_period(period), reason: reason else "" }
 }
 
-// In "A: flooded, S1" or "A: flooded, S1: wet paint", S1 would be read as part of A's reason, and
-// would stay open. So would an S1 that has a period.
+// An outage that's run on to another's line would be read as part of its reason, and its equipment
+// would stay open. A reason may mention equipment, so a name only counts where it looks like the
+// start of a line. The reason is cut at its commas and semicolons, and the first name that counts
+// is returned.
 fn find_second_outage(station: Station, reason: Str) -> Text? {
   for phrase in reason.split_in(phrase_ends) {
-    name = if reads_as_a_line(phrase) { names_in(phrase) } else { phrase.cut(':').0 }
-    if station.find_equipment(unicode.trim(name)) is some(piece) { return piece.name() }
+    name = (name_standing_alone(station, phrase) else name_before_colon(station, phrase))
+    if name is not none { return name }
+  }
 
-    for heading in headings_in(phrase) {
-      words = words_in(heading)
-      for at, word in words {
-        piece = station.find_equipment(word) else continue
+  none
+}
 
-        // The first word of "a part is due: Monday" doesn't mean elevator A.
-        if word == piece.tag or at == words.size - 1 { return piece.name() }
+// The phrase could be a line itself. It's just a name, with perhaps a well-formed period, and
+// perhaps a colon and a reason, as in "S1" or "stairs S1: wet paint".
+fn name_standing_alone(station: Station, phrase: Str) -> Text? {
+  name = if reads_as_a_line(phrase) { names_in(phrase) } else { phrase.cut(':').0 }
+  (try station.find_equipment(unicode.trim(name))).name()
+}
+
+// A tag is among the words that lead up to a colon, as in "flooded. S1 (north): wet paint".
+fn name_before_colon(station: Station, phrase: Str) -> Text? {
+  for heading in headings_in(phrase) {
+    words = words_in(heading)
+    for at, word in words {
+      piece = station.find_equipment(word) else continue
+      if is_meant_as_tag(word, piece.tag, is_next_to_colon: at == words.size - 1) {
+        return piece.name()
       }
     }
   }
 
   none
+}
+
+// A word that matches a tag in another case may be an ordinary one, as in "a part is due: Monday".
+// So it has to be written just as the tag is, or else stand where a line's name would.
+fn is_meant_as_tag(word: Str, tag: Str, is_next_to_colon: Bool) -> Bool {
+  is_written_as_tag = word == tag
+  is_written_as_tag or is_next_to_colon
 }
 
 fn reads_as_a_line(phrase: Str) -> Bool {
