@@ -2,8 +2,8 @@
 // from the start of 1970. Each has just one written form, in a file and on the command line.
 import time { Date, TimeOfDay }
 
-// Claims and specs write out 60, 24 and 1440, and don't use these constants. If they
-// did, a slip in one would change the code and its claims alike, and the proofs would still pass.
+// Claims and specs write out 60, 24 and 1440, and don't use these constants. If they did, a slip
+// in one would change the code and its claims alike, and the proofs would still pass.
 pub const minutes_per_hour = 60
 pub const hours_per_day = 24
 pub const minutes_per_day = hours_per_day * minutes_per_hour
