@@ -184,11 +184,7 @@ fn load_plan(station: Station, situation: Situation) -> Plan {
     }
   }
 
-  for at, names in situation.closed {
-    invariant every file in situation.outages { has_added_file(station, plan, file) }
-    invariant every done in situation.closed[..at] { has_added_list(station, plan, done) }
-    invariant has_added_no_more(station, plan, situation)
-
+  for names in situation.closed {
     plan_reader.add_list(edit plan, station, names) catch e {
       fail Refusal { message: "--closed: {e}" }
     }

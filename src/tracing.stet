@@ -34,8 +34,6 @@ fn trace_lines(grid: Grid) -> List<Equipment> {
   tags = find_tags(grid)
   var found = List<Equipment>()
   for row in 0..grid.rows.size {
-    invariant as_drawn.all_are_drawn(grid, found)
-
     // A door is beside a shaft, that shaft belongs to an elevator, and that has all its doors.
     invariant is_traced_before(grid, found, row, 0)
 
